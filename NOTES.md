@@ -1,0 +1,18 @@
+# Notes
+
+## Open questions
+SPEC.md leaves these open. Each says what the package does today.
+- **Nearest to what?** To a point that the caller gives, by the straight line to the closest part of
+  the rectangle. It isn't measured from center to center.
+- **How small is a segment's box?** The caller may say how thick the boxes are. Otherwise they're as
+  thin as can be in a frame of up to 4096 units a side, and grow in proportion in a larger one.
+- **How large is a coordinate?** At most a billion either way, so that every area and squared
+  distance is an exact Int.
+
+## Rules that must always hold
+1. A rectangle that I'm given covers none of my points, boxes or segments, and stays in my frame.
+2. It can't grow: each of its sides rests on an obstacle or on the frame.
+3. The list has every such rectangle, and has none twice.
+4. The one that's picked is the best there is, and I'm told that nothing fits only if nothing does.
+5. Giving the same obstacles in another order never changes which rectangle I get.
+6. The obstacles that are named for a side are just those that stop it.

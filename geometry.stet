@@ -1,0 +1,70 @@
+// Points and upright rectangles on an integer grid, and what it means for a rectangle to be empty
+// and maximal. As on a screen, y grows downward.
+
+// At this limit, any area or squared distance still fits in an Int.
+pub const max_coordinate = 1_000_000_000
+
+pub type Coordinate = Int where -max_coordinate <= it <= max_coordinate
+
+pub data Point { x: Coordinate, y: Coordinate }
+
+// The sides are lines and not rows of pixels, so the width is right - left, and may be 0.
+pub data Rect { left: Coordinate, top: Coordinate, right: Coordinate, bottom: Coordinate }
+  where left <= right, top <= bottom
+
+pub fn Point.new(x: Coordinate, y: Coordinate) -> Point { Point { x, y } }
+
+pub fn Rect.new(left: Coordinate, top: Coordinate, right: Coordinate, bottom: Coordinate) -> Rect {
+  require left <= right, top <= bottom
+
+  Rect { left, top, right, bottom }
+}
+
+// The rectangle that has these opposite corners, in either order.
+pub fn Rect.between(a: Point, b: Point) -> Rect {
+  Rect(min(a.x, b.x), min(a.y, b.y), max(a.x, b.x), max(a.y, b.y))
+}
+
+pub fn Rect.width(self) -> Int { @right - @left }
+
+pub fn Rect.height(self) -> Int { @bottom - @top }
+
+pub fn Rect.area(self) -> Int { @width() * @height() }
+
+pub fn Rect.has_area(self) -> Bool { @left < @right and @top < @bottom }
+
+pub fn Rect.contains(self, inner: Rect) -> Bool {
+  @left <= inner.left and inner.right <= @right and @top <= inner.top and inner.bottom <= @bottom
+}
+
+// Whether this box, which may be just a line or a point, reaches into the interior of `room`.
+pub fn Rect.intrudes_on(self, room: Rect) -> Bool {
+  @overlaps_across(room) and @overlaps_down(room)
+}
+
+fn Rect.overlaps_across(self, room: Rect) -> Bool { @left < room.right and room.left < @right }
+
+fn Rect.overlaps_down(self, room: Rect) -> Bool { @top < room.bottom and room.top < @bottom }
+
+pub type Side = left | top | right | bottom
+
+// Whether this box lies against the outside of one side of `room`. A box that only touches a corner
+// doesn't count, since the side could slide past it.
+pub fn Rect.stops(self, room: Rect, side: Side) -> Bool {
+  match side {
+    :left => @right == room.left and @overlaps_down(room)
+    :top => @bottom == room.top and @overlaps_across(room)
+    :right => @left == room.right and @overlaps_down(room)
+    :bottom => @top == room.bottom and @overlaps_across(room)
+  }
+}
+
+// Where one side is: an x for the left or the right, and a y for the top or the bottom.
+pub fn Rect.edge(self, side: Side) -> Coordinate {
+  match side {
+    :left => @left
+    :top => @top
+    :right => @right
+    :bottom => @bottom
+  }
+}

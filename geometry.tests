@@ -1,0 +1,39 @@
+const room = Rect(0, 0, 10, 6)
+
+fn dot(x: Coordinate, y: Coordinate) -> Rect { Rect(x, y, x, y) }
+
+expect Rect.between(Point(10, 0), Point(0, 6)) == room
+expect (room.width(), room.height(), room.area()) == (10, 6, 60)
+expect room.contains(room) and not room.contains(Rect(1, 1, 11, 5))
+expect room.has_area() and not Rect(3, 0, 3, 6).has_area()
+
+test "the largest rectangle's area is exact" {
+  whole = Rect(-max_coordinate, -max_coordinate, max_coordinate, max_coordinate)
+  expect whole.area() == 4_000_000_000_000_000_000
+}
+
+test "a point, a line or a box intrudes if any of it is strictly inside" {
+  box = each(dot(1, 1), Rect(5, -3, 5, 9), Rect(9, 5, 12, 8), Rect(-1, -1, 11, 7), room)
+  expect box.intrudes_on(room)
+}
+
+test "what lies along the border doesn't intrude" {
+  box = each(dot(0, 3), dot(10, 6), Rect(-4, 6, 14, 6), Rect(10, 0, 12, 6))
+  expect not box.intrudes_on(room)
+}
+
+test "a box stops just the side that it lies against" {
+  (box, side) = each(
+    (dot(0, 3), Side.left),
+    (Rect(-2, -2, 1, 0), Side.top),
+    (Rect(10, -5, 10, 20), Side.right),
+    (Rect(0, 6, 10, 9), Side.bottom),
+  )
+
+  expect Side.all.filter(other => box.stops(room, other)) == [side]
+}
+
+test "a box at a corner stops nothing" {
+  box = each(dot(0, 0), dot(10, 6), Rect(10, -3, 14, 0))
+  expect not Side.all.any(side => box.stops(room, side))
+}

@@ -1,0 +1,51 @@
+// A slow, plain version of the package, written from SPEC.md's words. It tries every rectangle in
+// the frame, and calls none of the code that it checks.
+
+import ./geometry { Rect }
+
+// Four numbers that may not make a Rect, since a side can be moved out of range.
+pub data Sides { left: Int, top: Int, right: Int, bottom: Int }
+
+pub fn sides_of(rect: Rect) -> Sides {
+  Sides { left: rect.left, top: rect.top, right: rect.right, bottom: rect.bottom }
+}
+
+// The rectangle with its left, top, right or bottom moved out by one.
+pub fn grown(r: Sides) -> List<Sides> {
+  [
+    Sides { ..r, left: r.left - 1 },
+    Sides { ..r, top: r.top - 1 },
+    Sides { ..r, right: r.right + 1 },
+    Sides { ..r, bottom: r.bottom + 1 },
+  ]
+}
+
+pub fn is_in_frame(r: Sides, frame: Rect) -> Bool {
+  r.left >= frame.left
+    and r.top >= frame.top
+    and r.right <= frame.right
+    and r.bottom <= frame.bottom
+}
+
+pub fn avoids_box(r: Sides, box: Rect) -> Bool {
+  box.right <= r.left or box.left >= r.right or box.bottom <= r.top or box.top >= r.bottom
+}
+
+// The rectangles that are empty and can't grow, in the order that the package promises.
+pub fn maximal_rectangles(frame: Rect, is_empty: fn(Sides) -> Bool) -> List<Rect> {
+  var found = List<Rect>()
+  for bottom in frame.top..=frame.bottom {
+    for left in frame.left..frame.right {
+      for right in reverse left + 1..frame.right + 1 {
+        for top in frame.top..bottom {
+          r = Sides { left, top, right, bottom }
+          if is_empty(r) and not grown(r).any(g => is_in_frame(g, frame) and is_empty(g)) {
+            found.push(Rect { left, top, right, bottom })
+          }
+        }
+      }
+    }
+  }
+
+  found
+}

@@ -37,6 +37,11 @@ pub fn Rect.contains(self, inner: Rect) -> Bool {
   @left <= inner.left and inner.right <= @right and @top <= inner.top and inner.bottom <= @bottom
 }
 
+// Mirrors in the diagonal, so that x and y trade places.
+internal fn Point.transposed(self) -> Point { Point(@y, @x) }
+
+internal fn Rect.transposed(self) -> Rect { Rect(@top, @left, @bottom, @right) }
+
 // Whether this box, which may be just a line or a point, reaches into the interior of `room`.
 pub fn Rect.intrudes_on(self, room: Rect) -> Bool {
   @overlaps_across(room) and @overlaps_down(room)

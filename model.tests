@@ -1,7 +1,7 @@
 // A slow, plain version of the package, written from SPEC.md's words. It tries every rectangle in
 // the frame, and calls none of the code that it checks.
 
-import ./geometry { Rect }
+import ./geometry { Point, Rect }
 
 // Four numbers that may not make a Rect, since a side can be moved out of range.
 pub data Sides { left: Int, top: Int, right: Int, bottom: Int }
@@ -29,6 +29,24 @@ pub fn is_in_frame(r: Sides, frame: Rect) -> Bool {
 
 pub fn avoids_box(r: Sides, box: Rect) -> Bool {
   box.right <= r.left or box.left >= r.right or box.bottom <= r.top or box.top >= r.bottom
+}
+
+// A segment misses a rectangle's interior if its bounds do, or if no two corners are on opposite
+// sides of its line.
+pub fn avoids_segment(r: Sides, a: Point, b: Point) -> Bool {
+  bounds = Rect {
+    left: min(a.x, b.x),
+    top: min(a.y, b.y),
+    right: max(a.x, b.x),
+    bottom: max(a.y, b.y),
+  }
+
+  if avoids_box(r, bounds) { return true }
+  if a == b { return false }
+
+  corners = [(r.left, r.top), (r.right, r.top), (r.left, r.bottom), (r.right, r.bottom)]
+  turns = corners.map(((x, y)) => i128(b.x - a.x) * (y - a.y) - i128(b.y - a.y) * (x - a.x))
+  turns.all(turn => turn >= 0) or turns.all(turn => turn <= 0)
 }
 
 // The rectangles that are empty and can't grow, in the order that the package promises.

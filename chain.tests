@@ -1,0 +1,83 @@
+import ./geometry { Coordinate }
+import ./model
+
+const frame = Rect(-4, -3, 4, 3)
+const wide = Rect(-100, -100, 100, 100)
+
+type Near = Int where -7 <= it <= 7
+type Thin = Int where 1 <= it <= 4
+
+fn rectangles_in(within: Rect) -> List<Rect> {
+  var found = List<Rect>()
+  for left in within.left..within.right {
+    for top in within.top..within.bottom {
+      for right in left + 1..=within.right {
+        for bottom in top + 1..=within.bottom { found.push(Rect { left, top, right, bottom }) }
+      }
+    }
+  }
+
+  found
+}
+
+fn avoids_all(rect: Rect, boxes: [Rect]) -> Bool {
+  boxes.all(box => model.avoids_box(model.sides_of(rect), box))
+}
+
+test "a slanted segment is cut across its shorter extent" {
+  expect cover(Point(0, 0), Point(7, 2), wide, 1) == [Rect(0, 0, 4, 1), Rect(3, 1, 7, 2)]
+  expect cover(Point(0, 0), Point(-2, 7), wide, 1) == [Rect(-2, 3, -1, 7), Rect(-1, 0, 0, 4)]
+  expect cover(Point(0, 0), Point(5, 5), wide, 3) == [Rect(0, 0, 3, 3), Rect(3, 3, 5, 5)]
+}
+
+test "an upright segment or a point is its own box" {
+  (a, b) = (Point(1, 2), each(Point(9, 2), Point(1, -9), Point(1, 2)))
+  expect cover(a, b, wide, 3) == [Rect.between(a, b)]
+}
+
+test "thin boxes block just what the segment does" (ax: Near, ay: Near, bx: Near, by: Near) {
+  (a, b) = (Point(ax, ay), Point(bx, by))
+  boxes = cover(a, b, frame, 1)
+  for rect in rectangles_in(frame) {
+    expect avoids_all(rect, boxes) == model.avoids_segment(model.sides_of(rect), a, b)
+  }
+}
+
+test "thick boxes cover the segment and stay near it" (ends: [Near; 4], thickness: Thin) {
+  (a, b) = (Point(ends[0], ends[1]), Point(ends[2], ends[3]))
+  boxes = cover(a, b, frame, thickness)
+  for rect in rectangles_in(frame) {
+    padded = model.Sides {
+      left: rect.left - thickness,
+      top: rect.top - thickness,
+      right: rect.right + thickness,
+      bottom: rect.bottom + thickness,
+    }
+
+    if avoids_all(rect, boxes) { expect model.avoids_segment(model.sides_of(rect), a, b) }
+    if model.avoids_segment(padded, a, b) { expect avoids_all(rect, boxes) }
+  }
+}
+
+test "a segment of any length has the same few boxes from either end" (a: Point, b: Point) {
+  boxes = cover(a, b, frame, 1)
+  expect boxes == cover(b, a, frame, 1) and boxes.size <= frame.width()
+}
+
+test "the longest segment is exact where it passes through a small frame" {
+  far: Coordinate = max_coordinate
+  (a, b) = (Point(-far, far - 1), Point(far, -far))
+  boxes = cover(a, b, frame, 1)
+  for rect in rectangles_in(frame) {
+    expect avoids_all(rect, boxes) == model.avoids_segment(model.sides_of(rect), a, b)
+  }
+}
+
+test "the default is exact on a screen, and keeps a huge frame's chains short" {
+  expect default_thickness(each(Rect(0, 0, 0, 0), Rect(0, 0, 4096, 2160))) == 1
+  expect default_thickness(Rect(0, 0, 10, 4097)) == 2
+
+  (a, b) = (Point(-max_coordinate, -max_coordinate), Point(max_coordinate, max_coordinate))
+  whole = Rect.between(a, b)
+  expect cover(a, b, whole, default_thickness(whole)).size == 4096
+}

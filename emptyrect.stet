@@ -1,12 +1,54 @@
 // Finds the upright rectangles in a frame that cover none of some points, boxes and segments, such
 // as the places where a chart's legend could go.
+//
+// A *room* is a maximal empty rectangle: no obstacle reaches into its interior, and each of its
+// sides rests on an obstacle or on the frame.
 
 pub module
 
+import ./chain
 import ./geometry
-
-pub type Side = geometry.Side
+import ./sweep
 
 pub type Coordinate = geometry.Coordinate
 pub type Point = geometry.Point
 pub type Rect = geometry.Rect
+pub type Side = geometry.Side
+pub type Thickness = chain.Thickness
+
+// Something to keep clear. It may lie partly or wholly outside the frame.
+pub type Obstacle = point(Point) | box(Rect) | segment(Point, Point)
+
+pub type Scene {
+  pub readonly frame: Rect,
+  pub readonly obstacles: List<Obstacle>,
+  pub readonly thickness: Thickness,
+}
+
+// Each segment is covered by boxes that are at most `thickness` thick, so a room may stop that far
+// short of it. By default that's 1, plus 1 for each time that the frame's longer side passes 4096.
+pub fn Scene.new(
+  frame: Rect,
+  take obstacles: List<Obstacle>,
+  thickness: Thickness? = none,
+) -> Scene {
+  Scene { frame, obstacles, thickness: thickness else chain.default_thickness(frame) }
+}
+
+// Every room, in order of their bottoms, then their left sides, and then the widest first.
+pub fn Scene.rooms(self) -> List<Rect> { sweep.all_rooms(@frame, @boxes()) }
+
+// The boxes that stand in for the obstacles, apart from those that don't reach into the frame.
+fn Scene.boxes(self) -> List<Rect> {
+  var boxes = @obstacles.flat_map(obstacle => obstacle.cover(@frame, @thickness))
+  boxes.retain(box => box.intrudes_on(@frame))
+  boxes
+}
+
+fn Obstacle.cover(self, frame: Rect, thickness: Thickness) -> List<Rect> {
+  match self {
+    :point(point) => [Rect.between(point, point)]
+    :box(box) => [box]
+    :segment(a, b) => chain.cover(a, b, frame, thickness)
+  }
+}

@@ -25,6 +25,12 @@ pub type Scene {
   pub readonly thickness: Thickness,
 }
 
+// What one side of a room rests on. Obstacles are given by their positions in the scene's list, in
+// increasing order.
+pub type Stop = frame | obstacles(List<Size>)
+
+pub data Stops { left: Stop, top: Stop, right: Stop, bottom: Stop }
+
 // Each segment is covered by boxes that are at most `thickness` thick, so a room may stop that far
 // short of it. By default that's 1, plus 1 for each time that the frame's longer side passes 4096.
 pub fn Scene.new(
@@ -37,6 +43,28 @@ pub fn Scene.new(
 
 // Every room, in order of their bottoms, then their left sides, and then the widest first.
 pub fn Scene.rooms(self) -> List<Rect> { sweep.all_rooms(@frame, @boxes()) }
+
+// What keeps each side of a room from moving outward. This looks at every obstacle.
+pub fn Scene.stops(self, room: Rect) -> Stops {
+  Stops {
+    left: @stop(room, :left),
+    top: @stop(room, :top),
+    right: @stop(room, :right),
+    bottom: @stop(room, :bottom),
+  }
+}
+
+fn Scene.stop(self, room: Rect, side: Side) -> Stop {
+  if room.edge(side) == @frame.edge(side) { return :frame }
+
+  var stopping = List<Size>()
+  for index, obstacle in @obstacles {
+    boxes = obstacle.cover(@frame, @thickness)
+    if boxes.any(box => box.stops(room, side)) { stopping.push(index) }
+  }
+
+  :obstacles(stopping)
+}
 
 // The boxes that stand in for the obstacles, apart from those that don't reach into the frame.
 fn Scene.boxes(self) -> List<Rect> {

@@ -1,0 +1,34 @@
+import emptyrect { Obstacle, Point, Rect, Scene, Stop, Stops }
+import ../model
+import ./scenes { avoids, random_scene }
+
+test "a side names all that it rests on, and nothing that only meets its corner" {
+  obstacles: List<Obstacle> = [
+    :point(Point(6, 2)),
+    :box(Rect(-3, 5, 2, 7)),
+    :point(Point(6, 5)),
+    :segment(Point(9, 1), Point(6, 4)),
+    :point(Point(0, 3)),
+  ]
+
+  scene = Scene(Rect(0, 0, 10, 10), obstacles)
+  room = Rect(0, 0, 6, 5)
+  expect scene.rooms().has(room)
+  expect scene.stops(room)
+    == Stops { left: :frame, top: :frame, right: :obstacles([0, 3]), bottom: :obstacles([1]) }
+}
+
+test "a side's stops are just what it would run into if it moved out" (seed: u64) {
+  scene = random_scene(seed)
+  indexes = List.filled_by(scene.obstacles.size, index => Size(index))
+  for room in scene.rooms() {
+    expected = model.grown(model.sides_of(room)).map(grown => {
+      if not model.is_in_frame(grown, scene.frame) { return Stop.frame }
+      Stop.obstacles(indexes.filter(index => not avoids(grown, scene.obstacles[index])))
+    })
+
+    stops = scene.stops(room)
+    expect expected == [stops.left, stops.top, stops.right, stops.bottom]
+    expect not expected.has(:obstacles([]))
+  }
+}

@@ -8,6 +8,7 @@ pub module
 
 import ./chain
 import ./geometry
+import ./goal { Goal }
 import ./sweep
 
 pub type Coordinate = geometry.Coordinate
@@ -31,6 +32,9 @@ pub type Stop = frame | obstacles(List<Size>)
 
 pub data Stops { left: Stop, top: Stop, right: Stop, bottom: Stop }
 
+// The room that was picked.
+pub data Placement { room: Rect, stops: Stops }
+
 // Each segment is covered by boxes that are at most `thickness` thick, so a room may stop that far
 // short of it. By default that's 1, plus 1 for each time that the frame's longer side passes 4096.
 pub fn Scene.new(
@@ -43,6 +47,14 @@ pub fn Scene.new(
 
 // Every room, in order of their bottoms, then their left sides, and then the widest first.
 pub fn Scene.rooms(self) -> List<Rect> { sweep.all_rooms(@frame, @boxes()) }
+
+// The room with the greatest area, or none if there's no room at all.
+pub fn Scene.largest(self) -> Placement? { @pick(:largest) }
+
+fn Scene.pick(self, goal: Goal) -> Placement? {
+  room = try goal.best_room(@frame, @boxes())
+  Placement { room, stops: @stops(room) }
+}
 
 // What keeps each side of a room from moving outward. This looks at every obstacle.
 pub fn Scene.stops(self, room: Rect) -> Stops {

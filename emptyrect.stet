@@ -8,11 +8,12 @@ pub module
 
 import ./chain
 import ./geometry
-import ./goal { Goal }
+import ./goal { Goal, Shape }
 import ./sweep
 
 pub type Coordinate = geometry.Coordinate
 pub type Point = geometry.Point
+pub type Proportion = goal.Proportion
 pub type Rect = geometry.Rect
 pub type Side = geometry.Side
 pub type Thickness = chain.Thickness
@@ -32,8 +33,8 @@ pub type Stop = frame | obstacles(List<Size>)
 
 pub data Stops { left: Stop, top: Stop, right: Stop, bottom: Stop }
 
-// The room that was picked.
-pub data Placement { room: Rect, stops: Stops }
+// The room that was picked, and the box inside it where what was asked for goes.
+pub data Placement { room: Rect, box: Rect, stops: Stops }
 
 // Each segment is covered by boxes that are at most `thickness` thick, so a room may stop that far
 // short of it. By default that's 1, plus 1 for each time that the frame's longer side passes 4096.
@@ -48,12 +49,18 @@ pub fn Scene.new(
 // Every room, in order of their bottoms, then their left sides, and then the widest first.
 pub fn Scene.rooms(self) -> List<Rect> { sweep.all_rooms(@frame, @boxes()) }
 
-// The room with the greatest area, or none if there's no room at all.
+// The room with the greatest area, or none if there's no room at all. The box is the whole room.
 pub fn Scene.largest(self) -> Placement? { @pick(:largest) }
 
-fn Scene.pick(self, goal: Goal) -> Placement? {
-  room = try goal.best_room(@frame, @boxes())
-  Placement { room, stops: @stops(room) }
+// The room that holds the biggest box of these proportions, such as 16 to 9, or none if there's no
+// room at all. The box is in the middle of the room, with its size rounded down to whole units.
+pub fn Scene.largest_shaped(self, width: Proportion, height: Proportion) -> Placement? {
+  @pick(:shaped(Shape { width, height }))
+}
+
+fn Scene.pick(self, wanted: Goal) -> Placement? {
+  room = try wanted.best_room(@frame, @boxes())
+  Placement { room, box: wanted.box_in(room), stops: @stops(room) }
 }
 
 // What keeps each side of a room from moving outward. This looks at every obstacle.

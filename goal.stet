@@ -1,14 +1,25 @@
 // What a caller wants from a room, and which of two rooms serves that better.
 
-import ./geometry { Rect }
+import ./geometry { Point, Rect, max_coordinate }
 import ./sweep { Sweep }
 
-pub type Goal = largest
+// One term of a ratio. It may be as large as a side of the largest frame.
+pub type Proportion = Int where 1 <= it <= 2 * max_coordinate
+
+pub type Goal = largest | shaped(Shape)
+
+pub data Shape { width: Proportion, height: Proportion }
+
+// The biggest box of this shape in the room is min(room.width / width, room.height / height) times
+// the shape. This is that factor times width * height, which ranks rooms alike and needs no
+// rounding.
+fn Shape.scale_in(self, room: Rect) -> Int { min(room.width() * @height, room.height() * @width) }
 
 // How well a room serves the goal, where more is better, or none if it doesn't serve it at all.
 fn Goal.score(self, room: Rect) -> Int? {
   match self {
     :largest => room.area()
+    :shaped(shape) => shape.scale_in(room)
   }
 }
 
@@ -34,4 +45,25 @@ pub fn Goal.best_room(self, frame: Rect, take boxes: List<Rect>) -> Rect? {
   }
 
   best
+}
+
+// Where in a room to draw what the goal asked for.
+pub fn Goal.box_in(self, room: Rect) -> Rect {
+  match self {
+    :largest => room
+    :shaped(shape) => {
+      scale = shape.scale_in(room)
+      center = Point((room.left + room.right).floor_div(2), (room.top + room.bottom).floor_div(2))
+      box_around(center, scale / shape.height, scale / shape.width, room)
+    }
+  }
+}
+
+// A box of this size that's centered on `center`, as nearly as the room allows.
+fn box_around(center: Point, width: Size, height: Size, room: Rect) -> Rect {
+  require width <= room.width(), height <= room.height()
+
+  left = (center.x - width / 2).clamp(room.left, room.right - width)
+  top = (center.y - height / 2).clamp(room.top, room.bottom - height)
+  Rect(left, top, left + width, top + height)
 }

@@ -13,6 +13,7 @@ fn tie_winner(rooms: [Rect]) -> Rect? {
 test "the largest room comes with its stops" {
   expect Scene(square, [dot(3, 4)]).largest() == Placement {
     room: Rect(3, 0, 10, 10),
+    box: Rect(3, 0, 10, 10),
     stops: emptyrect.Stops { left: :obstacles([0]), top: :frame, right: :frame, bottom: :frame },
   }
 }
@@ -33,4 +34,52 @@ test "the largest room is the model's, in any order of the obstacles" (seed: u64
   expected = tie_winner(model_rooms(scene))
   expect scene.largest()?.room == expected
   expect shuffled(scene, seed).largest()?.room == expected
+}
+
+test "a banner and a tower go in different rooms" {
+  scene = Scene(square, [dot(3, 4)])
+  banner = scene.largest_shaped(5, 1) else panic("there's a room")
+  expect (banner.room, banner.box) == (Rect(0, 4, 10, 10), Rect(0, 6, 10, 8))
+  tower = scene.largest_shaped(1, 5) else panic("there's a room")
+  expect (tower.room, tower.box) == (Rect(3, 0, 10, 10), Rect(5, 0, 7, 10))
+}
+
+test "shaped boxes are compared before they're rounded" {
+  // These hold boxes of 5 by 1.25 and 4 by 1. Both are 1 high when rounded, and the second room is
+  // larger.
+  scene = Scene(square, [:box(Rect(5, 0, 6, 10)), :box(Rect(0, 2, 5, 10))])
+  expect scene.largest_shaped(4, 1)?.box == Rect(0, 1, 5, 2)
+}
+
+test "the most extreme proportions don't overflow in the largest frame" {
+  far = 1_000_000_000
+  scene = Scene(Rect(-far, -far, far, far), [])
+  expect scene.largest_shaped(2 * far, 2 * far)?.box == scene.frame
+  expect scene.largest_shaped(2 * far, 1)?.box == Rect(-far, 0, far, 1)
+}
+
+type Term = Int where 1 <= it <= 5
+
+test "the shaped room is the model's, in any order" (seed: u64, width: Term, height: Term) {
+  scene = random_scene(seed)
+
+  // Shrinks a box in sixtieths, which every Term divides, until some room holds it.
+  var holding = model_rooms(scene), sixtieths = 600
+  while sixtieths > 0 and not holding.any(room => holds(room, width, height, sixtieths)) {
+    sixtieths -= 1
+  }
+
+  holding.retain(room => holds(room, width, height, sixtieths))
+  found = scene.largest_shaped(width, height)
+  expect found?.room == tie_winner(holding)
+  expect shuffled(scene, seed).largest_shaped(width, height)?.room == found?.room
+  if found is some(Placement { room, box, .. }) {
+    expect (box.width(), box.height()) == (width * sixtieths / 60, height * sixtieths / 60)
+    expect ((box.left - room.left) - (room.right - box.right)).abs() <= 1
+    expect ((box.top - room.top) - (room.bottom - box.bottom)).abs() <= 1
+  }
+}
+
+fn holds(room: Rect, width: Int, height: Int, sixtieths: Int) -> Bool {
+  width * sixtieths <= room.width() * 60 and height * sixtieths <= room.height() * 60
 }

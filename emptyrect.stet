@@ -8,7 +8,7 @@ pub module
 
 import ./chain
 import ./geometry
-import ./goal { Goal, Shape }
+import ./goal { Goal, Label, Shape }
 import ./sweep
 
 pub type Coordinate = geometry.Coordinate
@@ -56,6 +56,12 @@ pub fn Scene.largest(self) -> Placement? { @pick(:largest) }
 // room at all. The box is in the middle of the room, with its size rounded down to whole units.
 pub fn Scene.largest_shaped(self, width: Proportion, height: Proportion) -> Placement? {
   @pick(:shaped(Shape { width, height }))
+}
+
+// Of the rooms that hold a box of this size, the one that comes nearest to `anchor`, or none if no
+// room holds it. The box is centered on the anchor, as nearly as that room allows.
+pub fn Scene.nearest(self, anchor: Point, width: Size, height: Size) -> Placement? {
+  @pick(:near(Label { anchor, width, height }))
 }
 
 fn Scene.pick(self, wanted: Goal) -> Placement? {

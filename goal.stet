@@ -6,7 +6,7 @@ import ./sweep { Sweep }
 // One term of a ratio. It may be as large as a side of the largest frame.
 pub type Proportion = Int where 1 <= it <= 2 * max_coordinate
 
-pub type Goal = largest | shaped(Shape)
+pub type Goal = largest | shaped(Shape) | near(Label)
 
 pub data Shape { width: Proportion, height: Proportion }
 
@@ -15,11 +15,25 @@ pub data Shape { width: Proportion, height: Proportion }
 // rounding.
 fn Shape.scale_in(self, room: Rect) -> Int { min(room.width() * @height, room.height() * @width) }
 
+// Something of a fixed size that belongs beside a point.
+pub data Label { anchor: Point, width: Size, height: Size }
+
+fn Label.fits_in(self, room: Rect) -> Bool { @width <= room.width() and @height <= room.height() }
+
+// The square of the distance from a point to the closest part of a rectangle.
+fn squared_distance(point: Point, rect: Rect) -> Int {
+  across = point.x - point.x.clamp(rect.left, rect.right)
+  down = point.y - point.y.clamp(rect.top, rect.bottom)
+  across * across + down * down
+}
+
 // How well a room serves the goal, where more is better, or none if it doesn't serve it at all.
 fn Goal.score(self, room: Rect) -> Int? {
   match self {
     :largest => room.area()
     :shaped(shape) => shape.scale_in(room)
+    :near(label) if label.fits_in(room) => -squared_distance(label.anchor, room)
+    :near(_) => none
   }
 }
 
@@ -47,7 +61,7 @@ pub fn Goal.best_room(self, frame: Rect, take boxes: List<Rect>) -> Rect? {
   best
 }
 
-// Where in a room to draw what the goal asked for.
+// Where to draw what the goal asked for, in a room that serves it.
 pub fn Goal.box_in(self, room: Rect) -> Rect {
   match self {
     :largest => room
@@ -56,6 +70,7 @@ pub fn Goal.box_in(self, room: Rect) -> Rect {
       center = Point((room.left + room.right).floor_div(2), (room.top + room.bottom).floor_div(2))
       box_around(center, scale / shape.height, scale / shape.width, room)
     }
+    :near(label) => box_around(label.anchor, label.width, label.height, room)
   }
 }
 

@@ -83,3 +83,51 @@ test "the shaped room is the model's, in any order" (seed: u64, width: Term, hei
 fn holds(room: Rect, width: Int, height: Int, sixtieths: Int) -> Bool {
   width * sixtieths <= room.width() * 60 and height * sixtieths <= room.height() * 60
 }
+
+test "a caption goes in the nearest room that's big enough" {
+  scene = Scene(square, [:box(Rect(2, 0, 6, 10))])
+  expect scene.nearest(Point(3, 5), 2, 2)?.box == Rect(0, 4, 2, 6)
+  expect scene.nearest(Point(3, 5), 3, 2)?.box == Rect(6, 4, 9, 6)
+  expect scene.nearest(Point(3, 5), 4, 10)?.box == Rect(6, 0, 10, 10)
+  expect scene.nearest(Point(3, 5), 5, 1) is none
+}
+
+test "the anchor may be as far from the room as coordinates go" {
+  far = 1_000_000_000
+  corner = Rect(far - 1, far - 1, far, far)
+  expect Scene(corner, []).nearest(Point(-far, -far), 1, 1)?.box == corner
+}
+
+type Near = Int where -8 <= it <= 8
+type Short = Int where 0 <= it <= 5
+
+test "the nearest room is the model's, in any order" (
+  seed: u64,
+  at: (Near, Near),
+  size: (Short, Short),
+) {
+  scene = random_scene(seed)
+  anchor = Point(at.0, at.1)
+  fitting = model_rooms(scene).filter(room => holds(room, size.0, size.1, 60))
+  least = fitting.map(room => distance(anchor, room)).min()
+
+  found = scene.nearest(anchor, size.0, size.1)
+  expect found?.room == tie_winner(fitting.filter(room => distance(anchor, room) == least))
+  expect shuffled(scene, seed).nearest(anchor, size.0, size.1)?.room == found?.room
+  if found is some(Placement { room, box, .. }) {
+    expect room.contains(box) and (box.width(), box.height()) == (size.0, size.1)
+    expect distance(anchor, box) == least
+  }
+}
+
+// The least squared distance to any grid point of the rectangle.
+fn distance(from: Point, rect: Rect) -> Int {
+  var least = Int.max_value()
+  for x in rect.left..=rect.right {
+    for y in rect.top..=rect.bottom {
+      least = min(least, (x - from.x).pow(2) + (y - from.y).pow(2))
+    }
+  }
+
+  least
+}

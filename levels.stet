@@ -10,13 +10,44 @@ pub type Levels {
   high: Int,
   halves: Box<Halves>?,
 }
+  claim @start < @end
+  claim if @halves is some(halves) {
+    halves.first.start == @start
+      and halves.first.end == halves.second.start
+      and halves.second.end == @end
+      and @high == max(@low, max(halves.first.high, halves.second.high))
+  } else {
+    @high == @low
+  }
 
 type Halves { first: Levels, second: Levels }
 
+// A cell's level.
+pub spec fn Levels.at(self, cell: Int) -> Int {
+  claim @low <= result <= @high
+
+  halves = @halves else return @low
+  max(@low, if cell < halves.first.end { halves.first.at(cell) } else { halves.second.at(cell) })
+}
+
+// A cell whose level is the greatest.
+spec fn Levels.peak(self) -> Int {
+  claim @start <= result < @end and @at(result) == @high
+
+  halves = @halves else return @start
+  if halves.first.high >= halves.second.high { halves.first.peak() } else { halves.second.peak() }
+}
+
 // The cells from the first cut up to the last, all at one level. The cuts have to be increasing,
 // and a range that's raised later has to start and end at a cut.
+// allow(deep-input): each call halves the cuts, so the tree is never more than 64 deep.
 pub fn Levels.new(cuts: [Int], level: Int) -> Levels {
   require cuts.size >= 2
+  proved require every i in 1..cuts.size { cuts[i - 1] < cuts[i] }
+
+  claim terminates
+  claim result.start == cuts[0] and result.end == cuts[cuts.size - 1]
+  claim result.low == level and result.high == level
 
   middle = cuts.size / 2
   halves = if cuts.size == 2 {
@@ -33,10 +64,17 @@ pub fn Levels.new(cuts: [Int], level: Int) -> Levels {
 
 // Raises the cells in from..to that are below `level` up to it.
 pub fn Levels.raise(edit self, from: Int, to: Int, level: Int) {
+  claim terminates
+  claim @start == old @start and @end == old @end
+  claim @high == if @misses(from, to) { old @high } else { max(old @high, level) }
+  claim every cell in @start..@end {
+    @at(cell)
+      == if from <= cell < to { max((old self).at(cell), level) } else { (old self).at(cell) }
+  }
+
   if @misses(from, to) or level <= @low { return }
-  @high = max(@high, level)
   if @is_within(from, to) {
-    @low = level
+    (@low, @high) = (level, max(@high, level))
     return
   }
 
@@ -44,10 +82,18 @@ pub fn Levels.raise(edit self, from: Int, to: Int, level: Int) {
   halves.first.raise(from, to, level)
   halves.second.raise(from, to, level)
   @low = max(@low, min(halves.first.low, halves.second.low))
+  @high = max(@high, level)
 }
 
 // The first cell in from..to whose level is below `limit`.
 pub fn Levels.first_below(self, from: Int, to: Int, limit: Int) -> Int? {
+  claim terminates
+  claim if result is some(cell) {
+    max(from, @start) <= cell < min(to, @end) and @at(cell) < limit
+  }
+
+  claim every cell in max(from, @start)..(result else min(to, @end)) { @at(cell) >= limit }
+
   if @misses(from, to) or @low >= limit { return none }
   halves = @halves else return max(from, @start)
   halves.first.first_below(from, to, limit) else halves.second.first_below(from, to, limit)
@@ -55,6 +101,13 @@ pub fn Levels.first_below(self, from: Int, to: Int, limit: Int) -> Int? {
 
 // The first cell in from..to whose level is at least `limit`.
 pub fn Levels.first_reaching(self, from: Int, to: Int, limit: Int) -> Int? {
+  claim terminates
+  claim if result is some(cell) {
+    max(from, @start) <= cell < min(to, @end) and @at(cell) >= limit
+  }
+
+  claim every cell in max(from, @start)..(result else min(to, @end)) { @at(cell) < limit }
+
   if @misses(from, to) or @high < limit { return none }
   if @low >= limit { return max(from, @start) }
   halves = try @halves
@@ -63,6 +116,15 @@ pub fn Levels.first_reaching(self, from: Int, to: Int, limit: Int) -> Int? {
 
 // The last cell in from..to whose level is at least `limit`.
 pub fn Levels.last_reaching(self, from: Int, to: Int, limit: Int) -> Int? {
+  claim terminates
+  claim if result is some(cell) {
+    max(from, @start) <= cell < min(to, @end) and @at(cell) >= limit
+  }
+
+  claim every cell in max(from, @start)..min(to, @end) {
+    @at(cell) < limit or result is some(last) and cell <= last
+  }
+
   if @misses(from, to) or @high < limit { return none }
   if @low >= limit { return min(to, @end) - 1 }
   halves = try @halves
@@ -71,7 +133,13 @@ pub fn Levels.last_reaching(self, from: Int, to: Int, limit: Int) -> Int? {
 
 // The greatest level in from..to, or `least` if that's greater.
 pub fn Levels.highest(self, from: Int, to: Int, least: Int) -> Int {
+  claim terminates
+  claim result >= least
+  claim every cell in max(from, @start)..min(to, @end) { @at(cell) <= result }
+  claim result == least or any cell in max(from, @start)..min(to, @end) { @at(cell) == result }
+
   if @misses(from, to) or @high <= least { return least }
+  prove @at(@peak()) == @high
   if @is_within(from, to) { return @high }
   halves = @halves else return @high
   halves.second.highest(from, to, halves.first.highest(from, to, max(least, @low)))

@@ -6,6 +6,11 @@ import ./levels { Levels }
 
 // A cell's level is the ceiling's depth there.
 pub type Ceiling { levels: Levels }
+  claim @levels.start == line(-max_coordinate) and @levels.end == column_after(max_coordinate)
+
+  // A box that hangs over a column hangs over the lines on both sides of it.
+  claim every x in -max_coordinate..max_coordinate { @column_depth(x) <= @line_depth(x) }
+  claim every x in -max_coordinate..max_coordinate { @column_depth(x) <= @line_depth(x + 1) }
 
 // A stretch of x, without its two ends.
 pub data Opening { left: Coordinate, right: Coordinate }
@@ -16,10 +21,31 @@ fn line(x: Coordinate) -> Int { 2 * x }
 
 fn column_after(x: Coordinate) -> Int { 2 * x + 1 }
 
+pub spec fn Ceiling.line_depth(self, x: Int) -> Int { @levels.at(2 * x) }
+
+pub spec fn Ceiling.column_depth(self, x: Int) -> Int { @levels.at(2 * x + 1) }
+
+// Whether nothing strictly between `left` and `right` hangs below `y`.
+pub spec fn Ceiling.clears(self, left: Int, right: Int, y: Int) -> Bool {
+  (every x in left..right { @column_depth(x) <= y })
+    and every x in left + 1..right { @line_depth(x) <= y }
+}
+
 // A flat ceiling at `depth`, which has room for these boxes to be hung on it later.
 pub fn Ceiling.new(depth: Coordinate, boxes: [Rect]) -> Ceiling {
+  claim every x: Coordinate {
+    result.line_depth(x) == depth and result.column_depth(x) == depth
+  }
+
   var cuts: List<Int> = [line(-max_coordinate), column_after(max_coordinate)]
-  for box in boxes { cuts.extend([line(box.left), column_after(box.right)]) }
+  for box in boxes {
+    invariant cuts.size >= 2
+    invariant cuts[0] == line(-max_coordinate) and cuts[1] == column_after(max_coordinate)
+    invariant every cut in cuts { line(-max_coordinate) <= cut <= column_after(max_coordinate) }
+
+    cuts.extend([line(box.left), column_after(box.right)])
+  }
+
   cuts.sort()
   cuts.dedup()
   Ceiling { levels: Levels(cuts, depth) }
@@ -27,19 +53,60 @@ pub fn Ceiling.new(depth: Coordinate, boxes: [Rect]) -> Ceiling {
 
 // Hangs one of the boxes that the ceiling was made for.
 pub fn Ceiling.hang(edit self, box: Rect) {
+  claim every x: Coordinate {
+    spec was = (old self).line_depth(x)
+    @line_depth(x) == if box.left <= x <= box.right { max(was, box.bottom) } else { was }
+  }
+
+  claim every x in -max_coordinate..max_coordinate {
+    spec was = (old self).column_depth(x)
+    @column_depth(x) == if box.left <= x < box.right { max(was, box.bottom) } else { was }
+  }
+
   @levels.raise(line(box.left), column_after(box.right), box.bottom)
 }
 
 // The first stretch between `left` and `right` where the ceiling is above `y`, widened as far as it
 // goes, even past those two.
 pub fn Ceiling.first_opening(self, left: Coordinate, right: Coordinate, y: Int) -> Opening? {
+  claim every x in left..(result?.left else right) { @column_depth(x) >= y }
+  claim if result is some(found) {
+    max(found.left, left) < min(found.right, right)
+      and @clears(found.left, found.right, y - 1)
+      and (found.left == -max_coordinate or @line_depth(found.left) >= y)
+      and (found.right == max_coordinate or @line_depth(found.right) >= y)
+  }
+
   inside = try @levels.first_below(column_after(left), line(right), y)
   before = @levels.last_reaching(@levels.start, inside, y) else @levels.start
   after = @levels.first_reaching(inside, @levels.end, y) else @levels.end - 1
+
+  // So the first cell that's open is a column, and the cells that end the opening are lines.
+  proof @line_is_deepest(inside)
+  proof @line_is_deepest(before)
+  proof @line_is_deepest(after)
   Opening { left: before / 2, right: after / 2 }
 }
 
 // The y of the lowest thing that hangs over an opening.
 pub fn Ceiling.depth_over(self, opening: Opening) -> Coordinate {
+  claim @clears(opening.left, opening.right, result)
+  claim result == -max_coordinate or not @clears(opening.left, opening.right, result - 1)
+
   @levels.highest(column_after(opening.left), line(opening.right), -max_coordinate)
+}
+
+// The type's claims, in terms of cells.
+proof fn Ceiling.line_is_deepest(self, cell: Int) {
+  require @levels.start <= cell < @levels.end
+  claim if cell.floor_mod(2) == 0 {
+    (cell == @levels.start or @levels.at(cell - 1) <= @levels.at(cell))
+      and (cell == @levels.end - 1 or @levels.at(cell + 1) <= @levels.at(cell))
+  } else {
+    @levels.at(cell) <= @levels.at(cell - 1) and @levels.at(cell) <= @levels.at(cell + 1)
+  }
+
+  x = cell.floor_div(2)
+  prove x == max_coordinate or @column_depth(x) <= min(@line_depth(x), @line_depth(x + 1))
+  prove x == -max_coordinate or @column_depth(x - 1) <= @line_depth(x)
 }

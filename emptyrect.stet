@@ -46,7 +46,7 @@ pub fn Scene.new(
   Scene { frame, obstacles, thickness: thickness else chain.default_thickness(frame) }
 }
 
-// Every room, in order of their bottoms, then their left sides, and then the widest first.
+// Every room, in order of their bottoms, then their left sides, and then the shortest first.
 pub fn Scene.rooms(self) -> List<Rect> { sweep.all_rooms(@frame, @boxes()) }
 
 // The room with the greatest area, or none if there's no room at all. The box is the whole room.
@@ -91,11 +91,9 @@ fn Scene.stop(self, room: Rect, side: Side) -> Stop {
   :obstacles(stopping)
 }
 
-// The boxes that stand in for the obstacles, apart from those that don't reach into the frame.
+// The boxes that stand in for the obstacles.
 fn Scene.boxes(self) -> List<Rect> {
-  var boxes = @obstacles.flat_map(obstacle => obstacle.cover(@frame, @thickness))
-  boxes.retain(box => box.intrudes_on(@frame))
-  boxes
+  @obstacles.flat_map(obstacle => obstacle.cover(@frame, @thickness))
 }
 
 fn Obstacle.cover(self, frame: Rect, thickness: Thickness) -> List<Rect> {

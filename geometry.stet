@@ -73,3 +73,21 @@ pub fn Rect.edge(self, side: Side) -> Coordinate {
     :bottom => @bottom
   }
 }
+
+// Whether a rectangle has some area, lies in the frame, and has no box in its interior.
+pub spec fn is_empty(rect: Rect, frame: Rect, boxes: [Rect]) -> Bool {
+  rect.has_area() and frame.contains(rect) and every box in boxes { not box.intrudes_on(rect) }
+}
+
+pub spec fn rests(rect: Rect, side: Side, frame: Rect, boxes: [Rect]) -> Bool {
+  rect.edge(side) == frame.edge(side) or any box in boxes { box.stops(rect, side) }
+}
+
+// A room is an empty rectangle whose sides all rest on a box or on the frame.
+pub spec fn is_room(rect: Rect, frame: Rect, boxes: [Rect]) -> Bool {
+  is_empty(rect, frame, boxes)
+    and rests(rect, :left, frame, boxes)
+    and rests(rect, :top, frame, boxes)
+    and rests(rect, :right, frame, boxes)
+    and rests(rect, :bottom, frame, boxes)
+}

@@ -6,9 +6,8 @@ const frame = Rect(0, 0, 10, 10)
 
 fn dot(x: Coordinate, y: Coordinate) -> Rect { Rect(x, y, x, y) }
 
-fn expect_model(within: Rect, candidates: [Rect]) {
-  boxes = candidates.filter(box => box.intrudes_on(within))
-  expected = model.maximal_rectangles(within, r => candidates.all(box => model.avoids_box(r, box)))
+fn expect_model(within: Rect, boxes: [Rect]) {
+  expected = model.maximal_rectangles(within, r => boxes.all(box => model.avoids_box(r, box)))
   expect all_rooms(within, boxes) == expected
 }
 

@@ -4,7 +4,9 @@
 // piece is replaced by its bounds, rounded outward. With bands 1 thick, nothing is lost: a
 // rectangle on the grid that meets one of the boxes also meets the segment.
 
-import ./geometry { Point, Rect, max_coordinate }
+import ./geometry { Point, Rect, Spot, lies_on, max_coordinate }
+
+part proofs/chain
 
 // How thick each box of a chain may be.
 pub type Thickness = Int where 1 <= it <= 2 * max_coordinate
@@ -16,33 +18,95 @@ pub fn default_thickness(frame: Rect) -> Thickness {
   max(max(frame.width(), frame.height()).ceil_div(default_max_boxes), 1)
 }
 
+// Whether all of the segment that's strictly inside the frame is in one box or another.
+pub spec fn covers(boxes: [Rect], a: Point, b: Point, frame: Rect) -> Bool {
+  every spot: Spot {
+    if lies_on(spot, a, b) and frame.surrounds(spot) {
+      any box in boxes { box.has(spot) }
+    }
+  }
+}
+
 // Boxes that cover the part of the segment that's in the frame. They're the same from either end.
 pub fn cover(a: Point, b: Point, frame: Rect, thickness: Thickness) -> List<Rect> {
+  claim covers(result, a, b, frame)
+
   if (b.y - a.y).abs() <= (b.x - a.x).abs() { return rows(a, b, frame, thickness) }
-  rows(a.transposed(), b.transposed(), frame.transposed(), thickness).map(box => box.transposed())
+  columns = rows(a.transposed(), b.transposed(), frame.transposed(), thickness)
+  boxes = columns.map(box => box.transposed())
+  proof covers_transposed(columns, boxes, a, b, frame)
+  boxes
 }
 
 // Cuts the segment into horizontal bands, and leaves out those above or below the frame.
 fn rows(a: Point, b: Point, frame: Rect, thickness: Thickness) -> List<Rect> {
+  claim covers(result, a, b, frame)
+
   if a.y == b.y { return [Rect.between(a, b)] }
   (upper, lower) = if a.y < b.y { (a, b) } else { (b, a) }
-  end = min(lower.y, frame.bottom)
+  (start, end) = (max(upper.y, frame.top), min(lower.y, frame.bottom))
 
-  var boxes = List<Rect>(), top = max(upper.y, frame.top)
+  var boxes = List<Rect>(), top = start
   while top < end {
+    invariant top >= start and (top > start or boxes.is_empty())
+    invariant every spot: Spot {
+      if top > start
+          and lies_on(spot, upper, lower)
+          and start * spot.scale <= spot.y <= top * spot.scale {
+        any box in boxes { box.has(spot) }
+      }
+    }
+
     bottom = min(top + thickness, end)
-    (entering, leaving) = (crossing(upper, lower, top), crossing(upper, lower, bottom))
-    left = min(entering.left, leaving.left)
-    boxes.push(Rect { left, top, right: max(entering.right, leaving.right), bottom })
+    boxes.push(band(upper, lower, top, bottom))
     top = bottom
+  }
+
+  prove every spot: Spot {
+    if lies_on(spot, a, b) and frame.surrounds(spot) {
+      top > start
+        and lies_on(spot, upper, lower)
+        and start * spot.scale <= spot.y <= top * spot.scale
+    }
+  } by {
+    either_way(spot, a, b)
+    scaled(frame.top, lower.y, spot.scale)
+    scaled(upper.y, frame.bottom, spot.scale)
+    scaled(frame.top, frame.bottom, spot.scale)
+    scaled(top, end, spot.scale)
   }
 
   boxes
 }
 
+// The bounds of the part of a segment that's between `top` and `bottom`, rounded outward.
+fn band(upper: Point, lower: Point, top: Int, bottom: Int) -> Rect {
+  require upper.y <= top < bottom <= lower.y
+
+  claim every spot: Spot {
+    if lies_on(spot, upper, lower) and top * spot.scale <= spot.y <= bottom * spot.scale {
+      result.has(spot)
+    }
+  }
+
+  (entering, leaving) = (crossing(upper, lower, top), crossing(upper, lower, bottom))
+  box = Rect(min(entering.left, leaving.left), top, max(entering.right, leaving.right), bottom)
+  prove every spot: Spot {
+    if lies_on(spot, upper, lower) and top * spot.scale <= spot.y <= bottom * spot.scale {
+      box.has(spot)
+    }
+  } by {
+    stays_between(spot, upper, lower, box)
+  }
+
+  box
+}
+
 // The grid points on either side of where a segment crosses `y`, which may be the same point.
 fn crossing(upper: Point, lower: Point, y: Int) -> Rect {
   require upper.y < lower.y, upper.y <= y <= lower.y
+
+  claim offset(result.left, y, upper, lower) <= 0 <= offset(result.right, y, upper, lower)
 
   rise = lower.y - upper.y
   run = (lower.x - upper.x) * (y - upper.y)

@@ -11,6 +11,8 @@ import ./geometry
 import ./goal { Goal, Label, Shape }
 import ./sweep
 
+pub type Spot = geometry.Spot
+
 pub type Coordinate = geometry.Coordinate
 pub type Point = geometry.Point
 pub type Proportion = goal.Proportion

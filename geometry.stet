@@ -91,3 +91,26 @@ pub spec fn is_room(rect: Rect, frame: Rect, boxes: [Rect]) -> Bool {
     and rests(rect, :right, frame, boxes)
     and rests(rect, :bottom, frame, boxes)
 }
+
+// The point (x / scale, y / scale), which needn't be on the grid. Its numbers have no limit.
+pub spec data Spot { x: Int, y: Int, scale: Int }
+
+// Whether a spot is in this rectangle or on its border.
+pub spec fn Rect.has(self, spot: Spot) -> Bool {
+  spot.scale > 0
+    and @left * spot.scale <= spot.x <= @right * spot.scale
+    and @top * spot.scale <= spot.y <= @bottom * spot.scale
+}
+
+// Whether a spot is in this rectangle's interior.
+pub spec fn Rect.surrounds(self, spot: Spot) -> Bool {
+  spot.scale > 0
+    and @left * spot.scale < spot.x < @right * spot.scale
+    and @top * spot.scale < spot.y < @bottom * spot.scale
+}
+
+// Whether a spot is on the segment from a to b: within its bounds, and in line with its ends.
+pub spec fn lies_on(spot: Spot, a: Point, b: Point) -> Bool {
+  Rect.between(a, b).has(spot)
+    and (spot.x - a.x * spot.scale) * (b.y - a.y) == (spot.y - a.y * spot.scale) * (b.x - a.x)
+}

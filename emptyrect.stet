@@ -7,7 +7,7 @@
 pub module
 
 import ./chain
-import ./geometry
+import ./geometry { is_room, lies_on }
 import ./goal { Goal, Label, Shape }
 import ./sweep
 
@@ -22,6 +22,16 @@ pub type Thickness = chain.Thickness
 
 // Something to keep clear. It may lie partly or wholly outside the frame.
 pub type Obstacle = point(Point) | box(Rect) | segment(Point, Point)
+
+// Whether a spot, which needn't be on the grid, is part of the obstacle.
+pub spec fn Obstacle.has(self, spot: Spot) -> Bool {
+  match self {
+    :point(point) =>
+      spot.scale > 0 and spot.x == point.x * spot.scale and spot.y == point.y * spot.scale
+    :box(box) => box.has(spot)
+    :segment(a, b) => lies_on(spot, a, b)
+  }
+}
 
 pub type Scene {
   pub readonly frame: Rect,
@@ -45,11 +55,20 @@ pub fn Scene.new(
   take obstacles: List<Obstacle>,
   thickness: Thickness? = none,
 ) -> Scene {
+  claim result.frame == frame and result.obstacles == old obstacles
+  claim if thickness is some(given) { result.thickness == given }
+
   Scene { frame, obstacles, thickness: thickness else chain.default_thickness(frame) }
 }
 
 // Every room, in order of their bottoms, then their left sides, and then the shortest first.
-pub fn Scene.rooms(self) -> List<Rect> { sweep.all_rooms(@frame, @boxes()) }
+pub fn Scene.rooms(self) -> List<Rect> {
+  claim terminates
+  claim every rect: Rect { result.has(rect) == is_room(rect, @frame, @boxes()) }
+  claim sweep.is_in_order(result)
+
+  sweep.all_rooms(@frame, @boxes())
+}
 
 // The room with the greatest area, or none if there's no room at all. The box is the whole room.
 pub fn Scene.largest(self) -> Placement? { @pick(:largest) }
@@ -93,12 +112,25 @@ fn Scene.stop(self, room: Rect, side: Side) -> Stop {
   :obstacles(stopping)
 }
 
-// The boxes that stand in for the obstacles.
-fn Scene.boxes(self) -> List<Rect> {
+// The boxes that stand in for the obstacles: a box itself, a point as a box with no size, and a
+// segment's chain.
+pub fn Scene.boxes(self) -> List<Rect> {
+  claim every box: Rect {
+    result.has(box) == any obstacle in @obstacles { obstacle.cover(@frame, @thickness).has(box) }
+  }
+
   @obstacles.flat_map(obstacle => obstacle.cover(@frame, @thickness))
 }
 
 fn Obstacle.cover(self, frame: Rect, thickness: Thickness) -> List<Rect> {
+  claim if self is :point(point) { result == [Rect(point.x, point.y, point.x, point.y)] }
+  claim if self is :box(box) { result == [box] }
+  claim every spot: Spot {
+    if @has(spot) and frame.surrounds(spot) {
+      any box in result { box.has(spot) }
+    }
+  }
+
   match self {
     :point(point) => [Rect.between(point, point)]
     :box(box) => [box]

@@ -8,7 +8,7 @@ pub module
 
 import ./chain
 import ./geometry { is_room, lies_on }
-import ./goal { Goal, Label, Shape }
+import ./goal { Goal, Label, Shape, comes_as_near, holds_as_much }
 import ./sweep
 
 pub type Spot = geometry.Spot
@@ -71,21 +71,67 @@ pub fn Scene.rooms(self) -> List<Rect> {
 }
 
 // The room with the greatest area, or none if there's no room at all. The box is the whole room.
-pub fn Scene.largest(self) -> Placement? { @pick(:largest) }
+pub fn Scene.largest(self) -> Placement? {
+  claim if result is some(found) {
+    is_room(found.room, @frame, @boxes()) and found.box == found.room
+  }
+
+  claim every other: Rect {
+    if is_room(other, @frame, @boxes()) {
+      result is some(found) and other.area() <= found.room.area()
+    }
+  }
+
+  @pick(:largest)
+}
 
 // The room that holds the biggest box of these proportions, such as 16 to 9, or none if there's no
 // room at all. The box is in the middle of the room, with its size rounded down to whole units.
 pub fn Scene.largest_shaped(self, width: Proportion, height: Proportion) -> Placement? {
+  claim if result is some(found) {
+    is_room(found.room, @frame, @boxes()) and found.room.contains(found.box)
+  }
+
+  claim every other: Rect {
+    if is_room(other, @frame, @boxes()) {
+      result is some(found) and holds_as_much(found.room, other, width, height)
+    }
+  }
+
   @pick(:shaped(Shape { width, height }))
 }
 
 // Of the rooms that hold a box of this size, the one that comes nearest to `anchor`, or none if no
 // room holds it. The box is centered on the anchor, as nearly as that room allows.
 pub fn Scene.nearest(self, anchor: Point, width: Size, height: Size) -> Placement? {
+  claim if result is some(found) {
+    is_room(found.room, @frame, @boxes())
+      and found.room.contains(found.box)
+      and found.box.width() == width
+      and found.box.height() == height
+  }
+
+  claim every other: Rect {
+    if is_room(other, @frame, @boxes()) and other.width() >= width and other.height() >= height {
+      result is some(found) and comes_as_near(found.box, other, anchor)
+    }
+  }
+
   @pick(:near(Label { anchor, width, height }))
 }
 
 fn Scene.pick(self, wanted: Goal) -> Placement? {
+  claim terminates
+  claim if result is some(found) {
+    wanted.is_best(found.room, @frame, @boxes())
+      and found.box == wanted.box_in(found.room)
+      and found.stops == @stops(found.room)
+  } else {
+    every room: Rect {
+      if is_room(room, @frame, @boxes()) { wanted.score(room) is none }
+    }
+  }
+
   room = try wanted.best_room(@frame, @boxes())
   Placement { room, box: wanted.box_in(room), stops: @stops(room) }
 }

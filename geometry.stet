@@ -37,6 +37,43 @@ pub fn Rect.contains(self, inner: Rect) -> Bool {
   @left <= inner.left and inner.right <= @right and @top <= inner.top and inner.bottom <= @bottom
 }
 
+// Whether a point is in this rectangle or on its border.
+pub fn Rect.has_point(self, point: Point) -> Bool {
+  @left <= point.x <= @right and @top <= point.y <= @bottom
+}
+
+// The point of this rectangle that's nearest to `target`.
+pub fn Rect.closest_to(self, target: Point) -> Point {
+  claim @has_point(result)
+  claim every point: Point {
+    if @has_point(point) {
+      squared_distance(result, target) <= squared_distance(point, target)
+    }
+  }
+
+  closest = Point(target.x.clamp(@left, @right), target.y.clamp(@top, @bottom))
+  prove every point: Point {
+    if @has_point(point) {
+      squared_distance(closest, target) <= squared_distance(point, target)
+    }
+  } by {
+    squares_grow(closest.x - target.x, point.x - target.x)
+    squares_grow(closest.y - target.y, point.y - target.y)
+  }
+
+  closest
+}
+
+proof fn squares_grow(near: Int, far: Int) {
+  require near.abs() <= far.abs()
+
+  claim near * near <= far * far
+}
+
+pub fn squared_distance(a: Point, b: Point) -> Int {
+  (a.x - b.x) * (a.x - b.x) + (a.y - b.y) * (a.y - b.y)
+}
+
 // Mirrors in the diagonal, so that x and y trade places.
 internal fn Point.transposed(self) -> Point { Point(@y, @x) }
 

@@ -1,6 +1,6 @@
 // What a caller wants from a room, and which of two rooms serves that better.
 
-import ./geometry { Point, Rect, max_coordinate }
+import ./geometry { Point, Rect, is_room, max_coordinate, squared_distance }
 import ./sweep { Sweep }
 
 // One term of a ratio. It may be as large as a side of the largest frame.
@@ -20,19 +20,13 @@ pub data Label { anchor: Point, width: Size, height: Size }
 
 fn Label.fits_in(self, room: Rect) -> Bool { @width <= room.width() and @height <= room.height() }
 
-// The square of the distance from a point to the closest part of a rectangle.
-fn squared_distance(point: Point, rect: Rect) -> Int {
-  across = point.x - point.x.clamp(rect.left, rect.right)
-  down = point.y - point.y.clamp(rect.top, rect.bottom)
-  across * across + down * down
-}
-
 // How well a room serves the goal, where more is better, or none if it doesn't serve it at all.
-fn Goal.score(self, room: Rect) -> Int? {
+pub fn Goal.score(self, room: Rect) -> Int? {
   match self {
     :largest => room.area()
     :shaped(shape) => shape.scale_in(room)
-    :near(label) if label.fits_in(room) => -squared_distance(label.anchor, room)
+    :near(label) if label.fits_in(room) =>
+      -squared_distance(room.closest_to(label.anchor), label.anchor)
     :near(_) => none
   }
 }
@@ -49,20 +43,77 @@ fn Goal.prefers(self, room: Rect, other: Rect?) -> Bool {
   (room.top, room.left, -room.right) < (rival.top, rival.left, -rival.right)
 }
 
+// Whether this is a room that serves the goal, and no room is preferred to it.
+pub spec fn Goal.is_best(self, room: Rect, frame: Rect, boxes: [Rect]) -> Bool {
+  is_room(room, frame, boxes) and @score(room) is not none and every other: Rect {
+    if is_room(other, frame, boxes) { not @prefers(other, room) }
+  }
+}
+
 // Only the best room so far is kept, since n boxes can leave about n * n / 4 rooms.
 pub fn Goal.best_room(self, frame: Rect, take boxes: List<Rect>) -> Rect? {
+  claim terminates
+  claim if result is some(room) {
+    @is_best(room, frame, old boxes)
+  } else {
+    every room: Rect {
+      if is_room(room, frame, old boxes) { @score(room) is none }
+    }
+  }
+
   var sweep = Sweep(frame, boxes), best: Rect? = none
   while sweep.next_rooms() is some(rooms) {
-    for room in rooms {
-      if @prefers(room, best) { best = room }
+    invariant sweep.frame == frame
+    invariant every rect: Rect {
+      is_room(rect, frame, sweep.boxes) == is_room(rect, frame, old boxes)
     }
+
+    invariant if best is some(room) { is_room(room, frame, old boxes) and @score(room) is not none }
+    invariant every room: Rect {
+      if is_room(room, frame, old boxes) and room.bottom <= sweep.y { not @prefers(room, best) }
+    }
+
+    decreases frame.bottom - sweep.y
+
+    best = @best_of(rooms, best)
   }
 
   best
 }
 
+fn Goal.best_of(self, rooms: [Rect], so_far: Rect?) -> Rect? {
+  claim result == so_far or result is some(room) and rooms.has(room) and @score(room) is not none
+  claim every room: Rect {
+    if rooms.has(room) or not @prefers(room, so_far) { not @prefers(room, result) }
+  }
+
+  var best = so_far
+  for at, room in rooms {
+    invariant best == so_far
+      or best is some(found) and rooms.has(found) and @score(found) is not none
+    invariant every other: Rect {
+      if rooms[..at].has(other) or not @prefers(other, so_far) { not @prefers(other, best) }
+    }
+
+    if @prefers(room, best) { best = room }
+  }
+
+  best
+}
+
+// No tie is left unbroken.
+pub proof fn Goal.has_one_best(self, a: Rect, b: Rect, frame: Rect, boxes: [Rect]) {
+  require @is_best(a, frame, boxes), @is_best(b, frame, boxes)
+
+  claim a == b
+
+  prove not @prefers(a, b) and not @prefers(b, a)
+}
+
 // Where to draw what the goal asked for, in a room that serves it.
 pub fn Goal.box_in(self, room: Rect) -> Rect {
+  claim room.contains(result)
+
   match self {
     :largest => room
     :shaped(shape) => {
@@ -78,7 +129,37 @@ pub fn Goal.box_in(self, room: Rect) -> Rect {
 fn box_around(center: Point, width: Size, height: Size, room: Rect) -> Rect {
   require width <= room.width(), height <= room.height()
 
+  claim room.contains(result) and result.width() == width and result.height() == height
+  claim result.closest_to(center) == room.closest_to(center)
+
   left = (center.x - width / 2).clamp(room.left, room.right - width)
   top = (center.y - height / 2).clamp(room.top, room.bottom - height)
   Rect(left, top, left + width, top + height)
+}
+
+// These say what the scores are for, without using them.
+
+// Any factor, whole or not, by which a shape is enlarged.
+spec data Zoom { numerator: Int, denominator: Int }
+
+spec fn holds(room: Rect, width: Int, height: Int, zoom: Zoom) -> Bool {
+  zoom.denominator > 0
+    and width * zoom.numerator <= room.width() * zoom.denominator
+    and height * zoom.numerator <= room.height() * zoom.denominator
+}
+
+// Whether `room` holds every box of these proportions that `other` does.
+pub spec fn holds_as_much(room: Rect, other: Rect, width: Int, height: Int) -> Bool {
+  every zoom: Zoom {
+    if holds(other, width, height, zoom) { holds(room, width, height, zoom) }
+  }
+}
+
+// Whether `rect` comes at least as near to `anchor` as every point of `other`.
+pub spec fn comes_as_near(rect: Rect, other: Rect, anchor: Point) -> Bool {
+  every point: Point {
+    if other.has_point(point) {
+      squared_distance(rect.closest_to(anchor), anchor) <= squared_distance(point, anchor)
+    }
+  }
 }

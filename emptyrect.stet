@@ -45,6 +45,15 @@ pub type Stop = frame | obstacles(List<Size>)
 
 pub data Stops { left: Stop, top: Stop, right: Stop, bottom: Stop }
 
+pub fn Stops.on(self, side: Side) -> Stop {
+  match side {
+    :left => @left
+    :top => @top
+    :right => @right
+    :bottom => @bottom
+  }
+}
+
 // The room that was picked, and the box inside it where what was asked for goes.
 pub data Placement { room: Rect, box: Rect, stops: Stops }
 
@@ -138,6 +147,8 @@ fn Scene.pick(self, wanted: Goal) -> Placement? {
 
 // What keeps each side of a room from moving outward. This looks at every obstacle.
 pub fn Scene.stops(self, room: Rect) -> Stops {
+  claim every side: Side { result.on(side) == @stop(room, side) }
+
   Stops {
     left: @stop(room, :left),
     top: @stop(room, :top),
@@ -147,6 +158,13 @@ pub fn Scene.stops(self, room: Rect) -> Stops {
 }
 
 fn Scene.stop(self, room: Rect, side: Side) -> Stop {
+  claim (result is :frame) == (room.edge(side) == @frame.edge(side))
+  claim if result is :obstacles(indexes) {
+    (every index in indexes { index < @obstacles.size }) and every index, obstacle in @obstacles {
+      indexes.has(index) == any box in obstacle.cover(@frame, @thickness) { box.stops(room, side) }
+    }
+  }
+
   if room.edge(side) == @frame.edge(side) { return :frame }
 
   var stopping = List<Size>()

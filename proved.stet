@@ -1,7 +1,7 @@
 // The package's promises that compare calls, or that say what a room is in other words. This file
 // is only here for its proofs, and the package's users can't import it.
 
-import ./emptyrect { Rect, Scene, Spot }
+import ./emptyrect { Placement, Point, Proportion, Rect, Scene, Side, Spot }
 import ./geometry { is_empty, is_room, rests }
 
 // No part of any obstacle is in a room's interior, even between the grid's points.
@@ -44,5 +44,12 @@ pub proof fn rooms_are_maximal(rect: Rect, frame: Rect, boxes: [Rect]) {
 
   if not rests(rect, :bottom, frame, boxes) {
     prove is_empty(Rect { ..rect, bottom: rect.bottom + 1 }, frame, boxes)
+  }
+}
+
+// Each side of a room names something: the frame, or at least one obstacle.
+pub proof fn every_side_is_stopped(scene: Scene, room: Rect, side: Side) {
+  claim if scene.rooms().has(room) and scene.stops(room).on(side) is :obstacles(indexes) {
+    indexes.size > 0
   }
 }

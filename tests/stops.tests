@@ -1,4 +1,4 @@
-import emptyrect { Obstacle, Point, Rect, Scene, Stop, Stops }
+import emptyrect { Obstacle, Point, Rect, Scene, Side, Stop, Stops }
 import ../model
 import ./scenes { avoids, random_scene }
 
@@ -29,6 +29,7 @@ test "a side's stops are just what it would run into if it moved out" (seed: u64
 
     stops = scene.stops(room)
     expect expected == [stops.left, stops.top, stops.right, stops.bottom]
+    expect expected == Side.all.map(side => stops.on(side))
     expect not expected.has(:obstacles([]))
   }
 }

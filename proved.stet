@@ -3,6 +3,8 @@
 
 import ./emptyrect { Placement, Point, Proportion, Rect, Scene, Side, Spot }
 import ./geometry { is_empty, is_room, rests }
+import ./goal { Goal, Label, Shape }
+import ./sweep { is_in_order }
 
 // No part of any obstacle is in a room's interior, even between the grid's points.
 pub proof fn rooms_cover_nothing(scene: Scene, room: Rect, spot: Spot) {
@@ -51,5 +53,101 @@ pub proof fn rooms_are_maximal(rect: Rect, frame: Rect, boxes: [Rect]) {
 pub proof fn every_side_is_stopped(scene: Scene, room: Rect, side: Side) {
   claim if scene.rooms().has(room) and scene.stops(room).on(side) is :obstacles(indexes) {
     indexes.size > 0
+  }
+}
+
+// Whether two scenes differ at most in the order of their obstacles.
+spec fn is_reordering(a: Scene, b: Scene) -> Bool {
+  a.frame == b.frame and a.thickness == b.thickness and is_permutation(a.obstacles, b.obstacles)
+}
+
+spec fn is_same_place(a: Placement?, b: Placement?) -> Bool {
+  a?.room == b?.room and a?.box == b?.box
+}
+
+proof fn has_same_rooms(a: Scene, b: Scene) {
+  require is_reordering(a, b)
+
+  claim if a.boxes() returns x and b.boxes() returns y {
+    every rect: Rect { is_room(rect, a.frame, x) == is_room(rect, b.frame, y) }
+  }
+
+  if a.boxes() returns x and b.boxes() returns y {
+    prove every box: Rect { x.has(box) == y.has(box) }
+  }
+}
+
+pub proof fn order_never_changes_the_list(a: Scene, b: Scene) {
+  require is_reordering(a, b)
+
+  claim if a.rooms() returns x and b.rooms() returns y { x == y }
+
+  has_same_rooms(a, b)
+  if a.rooms() returns x and b.rooms() returns y { has_one_order(x, y) }
+}
+
+pub proof fn order_never_changes_the_largest(a: Scene, b: Scene) {
+  require is_reordering(a, b)
+
+  claim if a.largest() returns x and b.largest() returns y { is_same_place(x, y) }
+
+  has_same_rooms(a, b)
+  if a.largest() returns some(x) and b.largest() returns some(y) {
+    Goal.largest.has_one_best(x.room, y.room, a.frame, a.boxes())
+  }
+}
+
+pub proof fn order_never_changes_the_shaped(
+  a: Scene,
+  b: Scene,
+  width: Proportion,
+  height: Proportion,
+) {
+  require is_reordering(a, b)
+
+  claim if a.largest_shaped(width, height) returns x and b.largest_shaped(width, height) returns y {
+    is_same_place(x, y)
+  }
+
+  has_same_rooms(a, b)
+  if a.largest_shaped(width, height) returns some(x)
+      and b.largest_shaped(width, height) returns some(y) {
+    Goal.shaped(Shape { width, height }).has_one_best(x.room, y.room, a.frame, a.boxes())
+  }
+}
+
+pub proof fn order_never_changes_the_nearest(
+  a: Scene,
+  b: Scene,
+  anchor: Point,
+  width: Size,
+  height: Size,
+) {
+  require is_reordering(a, b)
+
+  claim if a.nearest(anchor, width, height) returns x
+      and b.nearest(anchor, width, height) returns y {
+    is_same_place(x, y)
+  }
+
+  has_same_rooms(a, b)
+  if a.nearest(anchor, width, height) returns some(x)
+      and b.nearest(anchor, width, height) returns some(y) {
+    Goal.near(Label { anchor, width, height }).has_one_best(x.room, y.room, a.frame, a.boxes())
+  }
+}
+
+// Two lists that are in order and have the same rooms are equal.
+proof fn has_one_order(a: [Rect], b: [Rect]) {
+  require is_in_order(a), is_in_order(b), every rect: Rect { a.has(rect) == b.has(rect) }
+  decreases a.size
+
+  claim a == b
+
+  if a.size > 0 { prove b.has(a[0]) }
+  if b.size > 0 { prove a.has(b[0]) }
+  if a.size > 0 {
+    prove a[0] == b[0]
+    has_one_order(a[1..], b[1..])
   }
 }

@@ -7,6 +7,7 @@ import ./levels { Levels }
 // A cell's level is the ceiling's depth there.
 pub type Ceiling { levels: Levels }
   claim @levels.start == line(-max_coordinate) and @levels.end == column_after(max_coordinate)
+  claim every cell in @levels.start..@levels.end { @levels.at(cell) <= max_coordinate }
 
   // A box that hangs over a column hangs over the lines on both sides of it.
   claim every x in -max_coordinate..max_coordinate { @column_depth(x) <= @line_depth(x) }

@@ -6,6 +6,8 @@
 
 pub module
 
+must only panic explicitly
+
 import ./chain
 import ./geometry { is_room, lies_on }
 import ./goal { Goal, Label, Shape, comes_as_near, holds_as_much }

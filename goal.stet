@@ -112,6 +112,8 @@ pub proof fn Goal.has_one_best(self, a: Rect, b: Rect, frame: Rect, boxes: [Rect
 
 // Where to draw what the goal asked for, in a room that serves it.
 pub fn Goal.box_in(self, room: Rect) -> Rect {
+  proved require @score(room) is not none
+
   claim room.contains(result)
 
   match self {

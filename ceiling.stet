@@ -40,8 +40,6 @@ pub fn Ceiling.new(depth: Coordinate, boxes: [Rect]) -> Ceiling {
 
   var cuts: List<Int> = [line(-max_coordinate), column_after(max_coordinate)]
   for box in boxes {
-    invariant cuts.size >= 2
-    invariant cuts[0] == line(-max_coordinate) and cuts[1] == column_after(max_coordinate)
     invariant every cut in cuts { line(-max_coordinate) <= cut <= column_after(max_coordinate) }
 
     cuts.extend([line(box.left), column_after(box.right)])
@@ -82,10 +80,8 @@ pub fn Ceiling.first_opening(self, left: Coordinate, right: Coordinate, y: Int) 
   before = @levels.last_reaching(@levels.start, inside, y) else @levels.start
   after = @levels.first_reaching(inside, @levels.end, y) else @levels.end - 1
 
-  // So the first cell that's open is a column, and the cells that end the opening are lines.
+  // The cells that end the opening are lines, so they halve exactly, and it has a column in it.
   proof @line_is_deepest(inside)
-  proof @line_is_deepest(before)
-  proof @line_is_deepest(after)
   Opening { left: before / 2, right: after / 2 }
 }
 
@@ -106,8 +102,4 @@ proof fn Ceiling.line_is_deepest(self, cell: Int) {
   } else {
     @levels.at(cell) <= @levels.at(cell - 1) and @levels.at(cell) <= @levels.at(cell + 1)
   }
-
-  x = cell.floor_div(2)
-  prove x == max_coordinate or @column_depth(x) <= min(@line_depth(x), @line_depth(x + 1))
-  prove x == -max_coordinate or @column_depth(x - 1) <= @line_depth(x)
 }

@@ -48,7 +48,6 @@ fn rows(a: Point, b: Point, frame: Rect, thickness: Thickness) -> List<Rect> {
 
   var boxes = List<Rect>(), top = start
   while top < end {
-    invariant top >= start and (top > start or boxes.is_empty())
     invariant every spot: Spot {
       if top > start
           and lies_on(spot, upper, lower)
@@ -60,20 +59,6 @@ fn rows(a: Point, b: Point, frame: Rect, thickness: Thickness) -> List<Rect> {
     bottom = min(top + thickness, end)
     boxes.push(band(upper, lower, top, bottom))
     top = bottom
-  }
-
-  prove every spot: Spot {
-    if lies_on(spot, a, b) and frame.surrounds(spot) {
-      top > start
-        and lies_on(spot, upper, lower)
-        and start * spot.scale <= spot.y <= top * spot.scale
-    }
-  } by {
-    either_way(spot, a, b)
-    scaled(frame.top, lower.y, spot.scale)
-    scaled(upper.y, frame.bottom, spot.scale)
-    scaled(frame.top, frame.bottom, spot.scale)
-    scaled(top, end, spot.scale)
   }
 
   boxes

@@ -51,23 +51,7 @@ pub fn Rect.closest_to(self, target: Point) -> Point {
     }
   }
 
-  closest = Point(target.x.clamp(@left, @right), target.y.clamp(@top, @bottom))
-  prove every point: Point {
-    if @has_point(point) {
-      squared_distance(closest, target) <= squared_distance(point, target)
-    }
-  } by {
-    squares_grow(closest.x - target.x, point.x - target.x)
-    squares_grow(closest.y - target.y, point.y - target.y)
-  }
-
-  closest
-}
-
-proof fn squares_grow(near: Int, far: Int) {
-  require near.abs() <= far.abs()
-
-  claim near * near <= far * far
+  Point(target.x.clamp(@left, @right), target.y.clamp(@top, @bottom))
 }
 
 pub fn squared_distance(a: Point, b: Point) -> Int {

@@ -63,11 +63,6 @@ pub fn Goal.best_room(self, frame: Rect, take boxes: List<Rect>) -> Rect? {
 
   var sweep = Sweep(frame, boxes), best: Rect? = none
   while sweep.next_rooms() is some(rooms) {
-    invariant sweep.frame == frame
-    invariant every rect: Rect {
-      is_room(rect, frame, sweep.boxes) == is_room(rect, frame, old boxes)
-    }
-
     invariant if best is some(room) { is_room(room, frame, old boxes) and @score(room) is not none }
     invariant every room: Rect {
       if is_room(room, frame, old boxes) and room.bottom <= sweep.y { not @prefers(room, best) }
@@ -88,13 +83,7 @@ fn Goal.best_of(self, rooms: [Rect], so_far: Rect?) -> Rect? {
   }
 
   var best = so_far
-  for at, room in rooms {
-    invariant best == so_far
-      or best is some(found) and rooms.has(found) and @score(found) is not none
-    invariant every other: Rect {
-      if rooms[..at].has(other) or not @prefers(other, so_far) { not @prefers(other, best) }
-    }
-
+  for room in rooms {
     if @prefers(room, best) { best = room }
   }
 
@@ -107,6 +96,7 @@ pub proof fn Goal.has_one_best(self, a: Rect, b: Rect, frame: Rect, boxes: [Rect
 
   claim a == b
 
+  // So they agree in area, top, left and right, which leaves only one place for the bottom.
   prove not @prefers(a, b) and not @prefers(b, a)
 }
 

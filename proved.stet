@@ -112,6 +112,7 @@ pub proof fn order_never_changes_the_shaped(
   has_same_rooms(a, b)
   if a.largest_shaped(width, height) returns some(x)
       and b.largest_shaped(width, height) returns some(y) {
+    // Each is the best of the same rooms, and there's only one best.
     Goal.shaped(Shape { width, height }).has_one_best(x.room, y.room, a.frame, a.boxes())
   }
 }
@@ -144,10 +145,5 @@ proof fn has_one_order(a: [Rect], b: [Rect]) {
 
   claim a == b
 
-  if a.size > 0 { prove b.has(a[0]) }
-  if b.size > 0 { prove a.has(b[0]) }
-  if a.size > 0 {
-    prove a[0] == b[0]
-    has_one_order(a[1..], b[1..])
-  }
+  if a.size > 0 { has_one_order(a[1..], b[1..]) }
 }

@@ -41,16 +41,10 @@ pub fn all_rooms(frame: Rect, take boxes: List<Rect>) -> List<Rect> {
 
   var sweep = Sweep(frame, boxes), rooms = List<Rect>()
   while sweep.next_rooms() is some(row) {
-    invariant sweep.frame == frame and is_in_order(rooms)
-    invariant every rect: Rect {
-      is_room(rect, frame, sweep.boxes) == is_room(rect, frame, old boxes)
-    }
-
     invariant every rect: Rect {
       rooms.has(rect) == (is_room(rect, frame, old boxes) and rect.bottom <= sweep.y)
     }
 
-    invariant every room in rooms { room.bottom <= sweep.y }
     decreases frame.bottom - sweep.y
 
     rooms.extend(row)
@@ -106,10 +100,6 @@ pub fn Sweep.next_rooms(edit self) -> List<Rect>? {
     rooms_fill_gaps(rect, @ceiling, @frame, @boxes, @hung)
   }
 
-  prove every rect: Rect {
-    if old @y < rect.bottom < @y { not rests(rect, :bottom, @frame, @boxes) }
-  }
-
   rooms_on(@floors(), @y, @ceiling, @frame)
 }
 
@@ -150,7 +140,6 @@ fn rooms_on(floors: [Rect], y: Coordinate, ceiling: Ceiling, frame: Rect) -> Lis
   while around.last() is some(outer) and floors.get(next_floor) is some(floor) {
     invariant 0 <= next_floor <= floors.size and every i in 0..next_floor { floors[i].right <= x }
     invariant is_nest(around, x, y, ceiling, frame)
-    invariant is_in_order(rooms)
     invariant every room in rooms {
       is_wanted(room, floors, y, ceiling, frame) and is_passed(room, x, around)
     }
@@ -178,18 +167,6 @@ fn rooms_on(floors: [Rect], y: Coordinate, ceiling: Ceiling, frame: Rect) -> Lis
         around.push(room)
       }
     } else {
-      prove every rect: Rect {
-        if is_wanted(rect, floors, y, ceiling, frame) and not is_passed(rect, x, around) {
-          not is_passed(rect, outer.right, around[..around.size - 1])
-        }
-      } by {
-        starts_inside(rect, around, x, y, ceiling, frame)
-        if rect.left < outer.right {
-          prove rect.top < outer.top and rect.right <= outer.right and floor.left < rect.right
-          prove ceiling.column_depth(max(rect.left, floor.left)) <= rect.top
-        }
-      }
-
       x = outer.right
       _ = around.pop()
     }

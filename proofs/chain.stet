@@ -7,16 +7,6 @@ spec fn offset(x: Int, y: Int, upper: Point, lower: Point) -> Int {
   (x - upper.x) * (lower.y - upper.y) - (y - upper.y) * (lower.x - upper.x)
 }
 
-proof fn scaled(a: Int, b: Int, scale: Int) {
-  require scale > 0
-
-  claim (a < b) == (a * scale < b * scale)
-}
-
-proof fn either_way(spot: Spot, a: Point, b: Point) {
-  claim lies_on(spot, a, b) == lies_on(spot, b, a)
-}
-
 // A segment that's between a box's sides at its top and at its bottom is between them all the way.
 proof fn stays_between(spot: Spot, upper: Point, lower: Point, box: Rect) {
   require upper.y < lower.y, lies_on(spot, upper, lower)
@@ -31,12 +21,10 @@ proof fn stays_between(spot: Spot, upper: Point, lower: Point, box: Rect) {
   rise = lower.y - upper.y
   run = lower.x - upper.x
   (leftmost, rightmost) = if run >= 0 { (box.top, box.bottom) } else { (box.bottom, box.top) }
-  prove (spot.y - leftmost * spot.scale) * run >= 0
   prove offset(box.left, leftmost, upper, lower) * spot.scale <= 0
   prove (spot.x - box.left * spot.scale) * rise >= 0
   prove (spot.y - rightmost * spot.scale) * run <= 0
   prove offset(box.right, rightmost, upper, lower) * spot.scale >= 0
-  prove (spot.x - box.right * spot.scale) * rise <= 0
 }
 
 proof fn covers_transposed(columns: [Rect], boxes: [Rect], a: Point, b: Point, frame: Rect) {

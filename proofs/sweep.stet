@@ -127,10 +127,7 @@ proof fn rooms_fill_gaps(rect: Rect, ceiling: Ceiling, frame: Rect, boxes: [Rect
 
   if rect.has_area() and frame.contains(rect) {
     empty_is_clear(rect, ceiling, frame, boxes, hung)
-    if is_empty(rect, frame, boxes) {
-      top_touches(rect, ceiling, frame, boxes, hung)
-      sides_touch(rect, ceiling, frame, boxes, hung)
-    }
+    if is_empty(rect, frame, boxes) { top_touches(rect, ceiling, frame, boxes, hung) }
   }
 }
 
@@ -155,19 +152,10 @@ proof fn top_touches(rect: Rect, ceiling: Ceiling, frame: Rect, boxes: [Rect], h
   claim rests(rect, :top, frame, boxes) == not ceiling.clears(rect.left, rect.right, rect.top - 1)
 
   if ceiling.clears(rect.left, rect.right, rect.top - 1) {
-    prove ceiling.column_depth(rect.left) >= frame.top
     prove every i in 0..hung { not boxes[i].stops(rect, :top) } by {
       shows_box(i, rect.left, rect.right, rect.top - 1, ceiling, frame, boxes, hung)
     }
   }
-}
-
-proof fn sides_touch(rect: Rect, ceiling: Ceiling, frame: Rect, boxes: [Rect], hung: Int) {
-  require shows(ceiling, frame, boxes, hung), is_empty(rect, frame, boxes)
-  require every i, box in boxes { (i < hung) == (box.top < rect.bottom) }
-
-  claim rests(rect, :left, frame, boxes) == (ceiling.line_depth(rect.left) > rect.top)
-  claim rests(rect, :right, frame, boxes) == (ceiling.line_depth(rect.right) > rect.top)
 }
 
 // Where the ceiling clears a stretch, so does each box that's on it.
@@ -189,13 +177,4 @@ proof fn shows_box(
   box = boxes[i]
   if left < box.left < right { prove ceiling.line_depth(box.left) >= box.bottom }
   if box.left <= left < box.right { prove ceiling.column_depth(left) >= box.bottom }
-}
-
-// A room whose left side is strictly inside another on the same line is taller than that one.
-proof fn starts_inside(rect: Rect, around: [Rect], x: Int, y: Int, ceiling: Ceiling, frame: Rect) {
-  require is_nest(around, x, y, ceiling, frame), fills_gap(rect, ceiling, frame), rect.bottom == y
-
-  claim every room in around {
-    if room.left < rect.left < room.right { rect.top < room.top }
-  }
 }

@@ -13,13 +13,14 @@ import ./geometry { is_room, lies_on }
 import ./goal { Goal, Label, Shape, comes_as_near, holds_as_much }
 import ./sweep
 
-pub type Spot = geometry.Spot
+pub const max_coordinate = geometry.max_coordinate
 
 pub type Coordinate = geometry.Coordinate
 pub type Point = geometry.Point
 pub type Proportion = goal.Proportion
 pub type Rect = geometry.Rect
 pub type Side = geometry.Side
+pub type Spot = geometry.Spot  // Only claims use this.
 pub type Thickness = chain.Thickness
 
 // Something to keep clear. It may lie partly or wholly outside the frame.
@@ -60,14 +61,14 @@ pub fn Stops.on(self, side: Side) -> Stop {
 pub data Placement { room: Rect, box: Rect, stops: Stops }
 
 // Each segment is covered by boxes that are at most `thickness` thick, so a room may stop that far
-// short of it. By default that's 1, plus 1 for each time that the frame's longer side passes 4096.
+// short of it. By default that's the frame's longer side divided by 4096, rounded up.
 pub fn Scene.new(
   frame: Rect,
   take obstacles: List<Obstacle>,
   thickness: Thickness? = none,
 ) -> Scene {
   claim result.frame == frame and result.obstacles == old obstacles
-  claim if thickness is some(given) { result.thickness == given }
+  claim result.thickness == (thickness else chain.default_thickness(frame))
 
   Scene { frame, obstacles, thickness: thickness else chain.default_thickness(frame) }
 }
@@ -87,6 +88,7 @@ pub fn Scene.largest(self) -> Placement? {
     is_room(found.room, @frame, @boxes()) and found.box == found.room
   }
 
+  claim if result is some(found) { found.stops == @stops(found.room) }
   claim every other: Rect {
     if is_room(other, @frame, @boxes()) {
       result is some(found) and other.area() <= found.room.area()
@@ -103,6 +105,7 @@ pub fn Scene.largest_shaped(self, width: Proportion, height: Proportion) -> Plac
     is_room(found.room, @frame, @boxes()) and found.room.contains(found.box)
   }
 
+  claim if result is some(found) { found.stops == @stops(found.room) }
   claim every other: Rect {
     if is_room(other, @frame, @boxes()) {
       result is some(found) and holds_as_much(found.room, other, width, height)
@@ -122,6 +125,7 @@ pub fn Scene.nearest(self, anchor: Point, width: Size, height: Size) -> Placemen
       and found.box.height() == height
   }
 
+  claim if result is some(found) { found.stops == @stops(found.room) }
   claim every other: Rect {
     if is_room(other, @frame, @boxes()) and other.width() >= width and other.height() >= height {
       result is some(found) and comes_as_near(found.box, other, anchor)

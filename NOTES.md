@@ -16,3 +16,14 @@ SPEC.md leaves these open. Each says what the package does today.
 4. The one that's picked is the best there is, and I'm told that nothing fits only if nothing does.
 5. Giving the same obstacles in another order never changes which rectangle I get.
 6. The obstacles that are named for a side are just those that stop it.
+
+## Other rules
+- A room has some width and some height, so a frame with no area has no rooms.
+- A box with no width or no height is still an obstacle, like a line or a point.
+- An obstacle that only touches a room's corner doesn't stop either side there.
+- A side that's on the frame is reported as `:frame`, even if an obstacle outside touches it too.
+- Shaped boxes are compared exactly. The one that's returned is then rounded down to whole units, so
+  extreme proportions can leave it with no width or no height.
+- An anchor may be inside an obstacle or outside the frame, and the box that's asked for may have no
+  width or no height.
+- If `stops` is given a rectangle that isn't a room, a side that rests on nothing has an empty list.

@@ -33,3 +33,9 @@ test "a side's stops are just what it would run into if it moved out" (seed: u64
     expect not expected.has(:obstacles([]))
   }
 }
+
+test "a side on the frame names only the frame, and one that rests on nothing names nothing" {
+  scene = Scene(Rect(0, 0, 10, 10), [:box(Rect(-5, 0, 0, 10))])
+  stops = scene.stops(Rect(0, 0, 4, 10))
+  expect stops.left == :frame and stops.right == :obstacles([])
+}

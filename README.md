@@ -30,13 +30,13 @@ demo/main.stet draws a chart as SVG, with a legend and a caption placed on it. T
 | `rooms()` | Every room, by its bottom, then its left side, and then the shortest first. |
 | `largest()` | The room with the greatest area. |
 | `largest_shaped(16, 9)` | The room that holds the biggest box of those proportions. |
-| `nearest(anchor, width, height)` | Of the rooms that hold a box of that size, the nearest to a point. |
+| `nearest(anchor, width, height)` | The nearest room to a point that holds a box of that size. |
 | `stops(room)` | For each side, `:frame`, or `:obstacles` with their positions in your list. |
 | `boxes()` | The boxes that stand in for the obstacles, including the segments' chains. |
 
 The three picks return none if nothing fits. Otherwise you get the `room`, its `stops`, and the
-`box` in it to draw in. Of equally good rooms, the larger wins, then the higher, then the one further
-left, and then the wider.
+`box` in it to draw in. Of equally good rooms, the larger wins, then the higher, then the one
+further left, and then the wider.
 
 - **Rectangles** are `Rect(left, top, right, bottom)`, and y grows downward. Sides are lines and not
   pixels, so a room may touch an obstacle. For a margin, or a marker that has a size, pass a box.
@@ -49,8 +49,9 @@ left, and then the wider.
 
 ## Speed
 Each call sweeps the scene afresh. With n boxes and k rooms it takes O((n + k) log n) time, and only
-`rooms()` keeps all k in memory. For scattered points k grows as n log n, but two facing staircases make
-it n² / 4. These times are for one call, from test/large.stet:
+`rooms()` keeps all k in memory. For scattered points k grows as n log n, but two facing staircases
+make it n² / 4. These are the best times seen for one call, from test/large.stet. On a busy machine
+they were up to twice as long.
 
 | Scene | Rooms | Time |
 |-|-:|-:|
@@ -64,9 +65,10 @@ it n² / 4. These times are for one call, from test/large.stet:
 - A room stays in the frame, and no part of any point, box or segment is in its interior.
 - Each side of a room rests on the frame or on one of the scene's `boxes()`, so no larger empty
   rectangle contains it. The list has every such rectangle exactly once, in the order above.
-- No room has more area than `largest`'s, or holds a bigger box of the shape than `largest_shaped`'s.
-  `nearest`'s box has the size that you asked for, and comes as near to the anchor as any room that
-  could hold it. Each box is inside its room, and a pick is none only if no room will do.
+- No room has more area than `largest`'s, or holds a bigger box of the shape than
+  `largest_shaped`'s. `nearest`'s box has the size that you asked for, and comes as near to the
+  anchor as any room that could hold it. Each box is inside its room, and a pick is none only if no
+  room will do.
 - Reordering the obstacles never changes the list, or the room and the box that are picked.
 - The obstacles named for a side are exactly those that have a box against it. If the side isn't on
   the frame, there's at least one.

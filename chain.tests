@@ -1,24 +1,11 @@
 import ./geometry { Coordinate }
-import ./model
+import ./model { rectangles_in }
 
 const frame = Rect(-4, -3, 4, 3)
 const wide = Rect(-100, -100, 100, 100)
 
 type Near = Int where -7 <= it <= 7
 type Thin = Int where 1 <= it <= 4
-
-fn rectangles_in(within: Rect) -> List<Rect> {
-  var found = List<Rect>()
-  for left in within.left..within.right {
-    for top in within.top..within.bottom {
-      for right in left + 1..=within.right {
-        for bottom in top + 1..=within.bottom { found.push(Rect { left, top, right, bottom }) }
-      }
-    }
-  }
-
-  found
-}
 
 fn avoids_all(rect: Rect, boxes: [Rect]) -> Bool {
   boxes.all(box => model.avoids_box(model.sides_of(rect), box))
@@ -47,13 +34,7 @@ test "thick boxes cover the segment and stay near it" (ends: [Near; 4], thicknes
   (a, b) = (Point(ends[0], ends[1]), Point(ends[2], ends[3]))
   boxes = cover(a, b, frame, thickness)
   for rect in rectangles_in(frame) {
-    padded = model.Sides {
-      left: rect.left - thickness,
-      top: rect.top - thickness,
-      right: rect.right + thickness,
-      bottom: rect.bottom + thickness,
-    }
-
+    padded = model.padded(model.sides_of(rect), thickness - 1)
     if avoids_all(rect, boxes) { expect model.avoids_segment(model.sides_of(rect), a, b) }
     if model.avoids_segment(padded, a, b) { expect avoids_all(rect, boxes) }
   }

@@ -20,6 +20,29 @@ pub fn grown(r: Sides) -> List<Sides> {
   ]
 }
 
+// The rectangle with all of its sides moved out by `margin`.
+pub fn padded(r: Sides, margin: Int) -> Sides {
+  Sides {
+    left: r.left - margin,
+    top: r.top - margin,
+    right: r.right + margin,
+    bottom: r.bottom + margin,
+  }
+}
+
+pub fn rectangles_in(within: Rect) -> List<Rect> {
+  var found = List<Rect>()
+  for left in within.left..within.right {
+    for top in within.top..within.bottom {
+      for right in left + 1..=within.right {
+        for bottom in top + 1..=within.bottom { found.push(Rect { left, top, right, bottom }) }
+      }
+    }
+  }
+
+  found
+}
+
 pub fn is_in_frame(r: Sides, frame: Rect) -> Bool {
   r.left >= frame.left
     and r.top >= frame.top

@@ -1,0 +1,104 @@
+// Scenes whose chains are more than 1 thick. Their rooms aren't the model's, so these tests measure
+// how far each answer is from the segments themselves.
+
+import emptyrect { Obstacle, Point, Rect, Scene, Side }
+import random
+import ../model { Sides }
+import ./scenes { avoids, random_scene, shuffled }
+
+// The same obstacles at several thicknesses.
+fn thick_scenes(seed: u64) -> List<Scene> {
+  scene = random_scene(seed)
+  [2, 3, 4].map(thickness => Scene(scene.frame, scene.obstacles, thickness))
+}
+
+// Whether a rectangle stays far enough from an obstacle that the obstacle mustn't block it.
+fn is_well_clear(r: Sides, obstacle: Obstacle, thickness: Int) -> Bool {
+  avoids(if obstacle is :segment(_, _) { model.padded(r, thickness - 1) } else { r }, obstacle)
+}
+
+// What's less than one unit from a side, on either hand.
+fn strip_along(r: Sides, side: Side) -> Sides {
+  match side {
+    :left => Sides { ..r, left: r.left - 1, right: r.left + 1 }
+    :top => Sides { ..r, top: r.top - 1, bottom: r.top + 1 }
+    :right => Sides { ..r, left: r.right - 1, right: r.right + 1 }
+    :bottom => Sides { ..r, top: r.bottom - 1, bottom: r.bottom + 1 }
+  }
+}
+
+// The room is empty, and each side names all that it would run into, and nothing that's far off.
+fn expect_snug(scene: Scene, room: Rect, thickness: Int) {
+  r = model.sides_of(room)
+  expect model.is_in_frame(r, scene.frame) and scene.obstacles.all(obstacle => avoids(r, obstacle))
+
+  stops = scene.stops(room)
+  for side in Side.all {
+    grown = model.grown(r)[Int(side)]
+    expect model.is_in_frame(grown, scene.frame) == (stops.on(side) is not :frame)
+    :obstacles(named) = stops.on(side) else continue
+    expect named.size > 0
+    for index, obstacle in scene.obstacles {
+      if not avoids(grown, obstacle) { expect named.has(index) }
+      if is_well_clear(strip_along(r, side), obstacle, thickness) { expect not named.has(index) }
+    }
+  }
+}
+
+test "each side of a room is within the thickness of its stops" (seed: u64) {
+  for scene in thick_scenes(seed) {
+    for room in scene.rooms() { expect_snug(scene, room, scene.thickness) }
+  }
+}
+
+test "a rectangle that keeps its distance is in some room" (seed: u64) {
+  for scene in thick_scenes(seed) {
+    rooms = scene.rooms()
+    for rect in model.rectangles_in(scene.frame) {
+      r = model.sides_of(rect)
+      if scene.obstacles.all(obstacle => is_well_clear(r, obstacle, scene.thickness)) {
+        expect rooms.any(room => model.is_in_frame(r, room))
+      }
+    }
+  }
+}
+
+test "order and direction don't change a thick scene's rooms" (seed: u64) {
+  for scene in thick_scenes(seed) { expect shuffled(scene, seed).rooms() == scene.rooms() }
+}
+
+test "a chain's boxes are as thick as the caller asked" {
+  thickness = each(1, 2, 3, 8, 40)
+  (a, b) = (Point(0, 0), each(Point(360, 120), Point(120, 360)))
+  boxes = Scene(Rect(0, 0, 400, 400), [:segment(a, b)], thickness).boxes()
+  expect boxes.size == 120 / thickness
+  expect boxes.all(box => min(box.width(), box.height()) == thickness)
+}
+
+test "by default a diagonal has 4096 steps, however large the frame is" {
+  thickness = each(1, 2, 3, 100, 244_140)
+  side = 4096 * thickness
+  scene = Scene(Rect(0, 0, side, side), [:segment(Point(0, 0), Point(side, side))])
+  expect scene.thickness == thickness and scene.boxes().size == 4096
+  expect scene.largest()?.room == Rect(side / 2, 0, side, side / 2)
+}
+
+test "by default the picks in a large frame are snug against its segments" (seed: u64) {
+  var rng = random.new(seed)
+  side = 8193 + rng.below(10.pow(1 + rng.below(8)))
+  reach = side / 50
+  var obstacles = List<Obstacle>()
+  for _ in 0..=rng.below(4) {
+    a = Point(rng.below(side), rng.below(side))
+    b = Point(a.x + rng.below(2 * reach) - reach, a.y + rng.below(2 * reach) - reach)
+    obstacles.push(:segment(a, b))
+  }
+
+  scene = Scene(Rect(0, 0, side, side), obstacles)
+  :segment(a, b) = obstacles[0] else panic("they're all segments")
+  middle = Point((a.x + b.x) / 2, (a.y + b.y) / 2)
+  for pick in [scene.largest(), scene.largest_shaped(5, 2), scene.nearest(middle, 9, 4)] {
+    found = pick else panic("a few short segments leave room")
+    expect_snug(scene, found.room, (side + 4095) / 4096)
+  }
+}

@@ -24,6 +24,8 @@ SPEC.md leaves these open. Each says what the package does today.
 - A side that's on the frame is reported as `:frame`, even if an obstacle outside touches it too.
 - Shaped boxes are compared exactly. The one that's returned is then rounded down to whole units, so
   extreme proportions can leave it with no width or no height.
+- A box of odd width or height that's centered on an anchor has its extra unit on the right or
+  below. A shaped box is centered in that way on its room's middle, rounded to the left and up.
 - An anchor may be inside an obstacle or outside the frame, and the box that's asked for may have no
   width or no height.
 - If `stops` is given a rectangle that isn't a room, a side that rests on nothing has an empty list.

@@ -77,6 +77,8 @@ test "the shaped room is the model's, in any order" (seed: u64, width: Term, hei
     expect (box.width(), box.height()) == (width * sixtieths / 60, height * sixtieths / 60)
     expect ((box.left - room.left) - (room.right - box.right)).abs() <= 1
     expect ((box.top - room.top) - (room.bottom - box.bottom)).abs() <= 1
+    middle = Point(room.left + room.width() / 2, room.top + room.height() / 2)
+    expect box == best_centered(room, box.width(), box.height(), middle)
   }
 }
 
@@ -117,7 +119,37 @@ test "the nearest room is the model's, in any order" (
   if found is some(Placement { room, box, .. }) {
     expect room.contains(box) and (box.width(), box.height()) == (size.0, size.1)
     expect distance(anchor, box) == least
+    expect box == best_centered(room, size.0, size.1, anchor)
   }
+}
+
+test "a box of odd size has its extra unit to the right of the anchor and below it" {
+  scene = Scene(Rect(-10, -10, 10, 10), [])
+  (x, y) = (each(-4, 0, 5), each(-5, 0, 4))
+  expect scene.nearest(Point(x, y), 3, 5)?.box == Rect(x - 1, y - 2, x + 2, y + 3)
+  expect scene.nearest(Point(x, y), 1, 1)?.box == Rect(x, y, x + 1, y + 1)
+}
+
+test "a box that a side pushes off center is still centered the other way" {
+  scene = Scene(square, [])
+  expect scene.nearest(Point(1, 5), 5, 3)?.box == Rect(0, 4, 5, 7)
+  expect scene.nearest(Point(5, 20), 5, 3)?.box == Rect(3, 7, 8, 10)
+}
+
+// Tries a box in every place in the room, and keeps the one whose middle is nearest to `center`. Of
+// equals, that's the one further right, and then the lower.
+fn best_centered(room: Rect, width: Int, height: Int, center: Point) -> Rect? {
+  var boxes = List<Rect>()
+  for left in room.left..=room.right - width {
+    for top in room.top..=room.bottom - height {
+      boxes.push(Rect(left, top, left + width, top + height))
+    }
+  }
+
+  boxes.min_by(box => {
+    (across, down) = (box.left + box.right - 2 * center.x, box.top + box.bottom - 2 * center.y)
+    (across.pow(2) + down.pow(2), -box.left, -box.top)
+  })
 }
 
 // The least squared distance to any grid point of the rectangle.

@@ -10,7 +10,7 @@ must only panic explicitly
 
 import ./chain
 import ./geometry { is_room, lies_on }
-import ./goal { Goal, Label, Shape, comes_as_near, holds_as_much }
+import ./goal { Goal, Label, Shape, comes_as_near, holds_as_much, is_centered, is_shaped_to_fit }
 import ./sweep
 
 pub const max_coordinate = geometry.max_coordinate
@@ -102,7 +102,9 @@ pub fn Scene.largest(self) -> Placement? {
 // room at all. The box is in the middle of the room, with its size rounded down to whole units.
 pub fn Scene.largest_shaped(self, width: Proportion, height: Proportion) -> Placement? {
   claim if result is some(found) {
-    is_room(found.room, @frame, @boxes()) and found.room.contains(found.box)
+    is_room(found.room, @frame, @boxes())
+      and found.room.contains(found.box)
+      and is_shaped_to_fit(found.box, found.room, width, height)
   }
 
   claim if result is some(found) { found.stops == @stops(found.room) }
@@ -123,6 +125,7 @@ pub fn Scene.nearest(self, anchor: Point, width: Size, height: Size) -> Placemen
       and found.room.contains(found.box)
       and found.box.width() == width
       and found.box.height() == height
+      and is_centered(found.box, found.room, anchor.x, anchor.y)
   }
 
   claim if result is some(found) { found.stops == @stops(found.room) }

@@ -105,6 +105,11 @@ pub fn Goal.box_in(self, room: Rect) -> Rect {
   proved require @score(room) is not none
 
   claim room.contains(result)
+  claim match self {
+    :largest => result == room
+    :shaped(shape) => is_shaped_to_fit(result, room, shape.width, shape.height)
+    :near(label) => is_centered(result, room, label.anchor.x, label.anchor.y)
+  }
 
   match self {
     :largest => room
@@ -123,6 +128,7 @@ fn box_around(center: Point, width: Size, height: Size, room: Rect) -> Rect {
 
   claim room.contains(result) and result.width() == width and result.height() == height
   claim result.closest_to(center) == room.closest_to(center)
+  claim is_centered(result, room, center.x, center.y)
 
   left = (center.x - width / 2).clamp(room.left, room.right - width)
   top = (center.y - height / 2).clamp(room.top, room.bottom - height)
@@ -154,4 +160,27 @@ pub spec fn comes_as_near(rect: Rect, other: Rect, anchor: Point) -> Bool {
       squared_distance(rect.closest_to(anchor), anchor) <= squared_distance(point, anchor)
     }
   }
+}
+
+// Whether no box of the same size in the room has its middle nearer to (x, y), across or down.
+pub spec fn is_centered(box: Rect, room: Rect, x: Int, y: Int) -> Bool {
+  every other: Rect {
+    if room.contains(other) and other.width() == box.width() and other.height() == box.height() {
+      is_as_central(box.left + box.right - 2 * x, other.left + other.right - 2 * x)
+        and is_as_central(box.top + box.bottom - 2 * y, other.top + other.bottom - 2 * y)
+    }
+  }
+}
+
+// Compares two shifts from a center. Of two that are equally far, the positive one is better.
+spec fn is_as_central(shift: Int, other: Int) -> Bool {
+  if shift >= 0 { other >= shift or other <= -shift } else { other <= shift or other > -shift }
+}
+
+// Whether a box is the biggest of these proportions that the room holds, rounded down, and is in
+// the room's middle.
+pub spec fn is_shaped_to_fit(box: Rect, room: Rect, width: Proportion, height: Proportion) -> Bool {
+  box.width() == min(room.width(), room.height() * width / height)
+    and box.height() == min(room.height(), room.width() * height / width)
+    and is_centered(box, room, room.left + room.width() / 2, room.top + room.height() / 2)
 }

@@ -10,7 +10,9 @@ must only panic explicitly
 
 import ./chain
 import ./geometry { is_room, lies_on }
-import ./goal { Goal, Label, Shape, comes_as_near, holds_as_much, is_centered, is_shaped_to_fit }
+import ./goal {
+  Goal, Label, Shape, comes_as_near, holds_as_much, is_centered, is_shaped_to_fit, wins_tie,
+}
 import ./sweep
 
 pub const max_coordinate = geometry.max_coordinate
@@ -91,7 +93,7 @@ pub fn Scene.largest(self) -> Placement? {
   claim if result is some(found) { found.stops == @stops(found.room) }
   claim every other: Rect {
     if is_room(other, @frame, @boxes()) {
-      result is some(found) and other.area() <= found.room.area()
+      result is some(found) and other.area() <= found.room.area() and wins_tie(found.room, other)
     }
   }
 
@@ -110,7 +112,9 @@ pub fn Scene.largest_shaped(self, width: Proportion, height: Proportion) -> Plac
   claim if result is some(found) { found.stops == @stops(found.room) }
   claim every other: Rect {
     if is_room(other, @frame, @boxes()) {
-      result is some(found) and holds_as_much(found.room, other, width, height)
+      result is some(found)
+        and holds_as_much(found.room, other, width, height)
+        and if holds_as_much(other, found.room, width, height) { wins_tie(found.room, other) }
     }
   }
 
@@ -131,7 +135,9 @@ pub fn Scene.nearest(self, anchor: Point, width: Size, height: Size) -> Placemen
   claim if result is some(found) { found.stops == @stops(found.room) }
   claim every other: Rect {
     if is_room(other, @frame, @boxes()) and other.width() >= width and other.height() >= height {
-      result is some(found) and comes_as_near(found.box, other, anchor)
+      result is some(found)
+        and comes_as_near(found.box, other, anchor)
+        and if comes_as_near(other, found.room, anchor) { wins_tie(found.room, other) }
     }
   }
 

@@ -153,6 +153,18 @@ pub spec fn holds_as_much(room: Rect, other: Rect, width: Int, height: Int) -> B
   }
 }
 
+// A room's score for a shape ranks it by the boxes that it holds.
+proof fn scale_ranks_by_fit(room: Rect, other: Rect, width: Proportion, height: Proportion) {
+  about holds_as_much(room, other, width, height)
+
+  spec shape = Shape { width, height }
+  claim holds_as_much(room, other, width, height) == (shape.scale_in(room) >= shape.scale_in(other))
+
+  fullest = Zoom { numerator: shape.scale_in(other), denominator: width * height }
+  prove holds(other, width, height, fullest)
+  prove if holds(room, width, height, fullest) { shape.scale_in(room) >= shape.scale_in(other) }
+}
+
 // Whether `rect` comes at least as near to `anchor` as every point of `other`.
 pub spec fn comes_as_near(rect: Rect, other: Rect, anchor: Point) -> Bool {
   every point: Point {
@@ -183,4 +195,12 @@ pub spec fn is_shaped_to_fit(box: Rect, room: Rect, width: Proportion, height: P
   box.width() == min(room.width(), room.height() * width / height)
     and box.height() == min(room.height(), room.width() * height / width)
     and is_centered(box, room, room.left + room.width() / 2, room.top + room.height() / 2)
+}
+
+// Whether `room` is the one to pick if it and `other` are equally good.
+pub spec fn wins_tie(room: Rect, other: Rect) -> Bool {
+  if room.area() != other.area() { return room.area() > other.area() }
+  if room.top != other.top { return room.top < other.top }
+  if room.left != other.left { return room.left < other.left }
+  room.width() >= other.width()
 }

@@ -27,22 +27,44 @@ pub spec fn covers(boxes: [Rect], a: Point, b: Point, frame: Rect) -> Bool {
   }
 }
 
+// Whether a box only intrudes on rectangles that the segment enters, or would enter if each of
+// their sides moved out by `margin`.
+pub spec fn hugs(box: Rect, a: Point, b: Point, margin: Int) -> Bool {
+  every rect: Rect {
+    if rect.has_area() and box.intrudes_on(rect) {
+      any spot: Spot { lies_on(spot, a, b) and rect.nearly_surrounds(spot, margin) }
+    }
+  }
+}
+
 // Boxes that cover the part of the segment that's in the frame. They're the same from either end.
 pub fn cover(a: Point, b: Point, frame: Rect, thickness: Thickness) -> List<Rect> {
   claim covers(result, a, b, frame)
+  claim every box in result { hugs(box, a, b, thickness - 1) }
 
   if (b.y - a.y).abs() <= (b.x - a.x).abs() { return rows(a, b, frame, thickness) }
   columns = rows(a.transposed(), b.transposed(), frame.transposed(), thickness)
   boxes = columns.map(box => box.transposed())
   proof covers_transposed(columns, boxes, a, b, frame)
+  prove every box in columns { hugs(box.transposed(), a, b, thickness - 1) } by {
+    hugs_transposed(box, a, b, thickness - 1)
+  }
+
   boxes
 }
 
 // Cuts the segment into horizontal bands, and leaves out those above or below the frame.
 fn rows(a: Point, b: Point, frame: Rect, thickness: Thickness) -> List<Rect> {
-  claim covers(result, a, b, frame)
+  proved require (b.y - a.y).abs() <= (b.x - a.x).abs()
 
-  if a.y == b.y { return [Rect.between(a, b)] }
+  claim covers(result, a, b, frame)
+  claim every box in result { hugs(box, a, b, thickness - 1) }
+
+  if a.y == b.y {
+    proof level_bounds_hug(a, b, thickness - 1)
+    return [Rect.between(a, b)]
+  }
+
   (upper, lower) = if a.y < b.y { (a, b) } else { (b, a) }
   (start, end) = (max(upper.y, frame.top), min(lower.y, frame.bottom))
 
@@ -56,8 +78,12 @@ fn rows(a: Point, b: Point, frame: Rect, thickness: Thickness) -> List<Rect> {
       }
     }
 
+    invariant every box in boxes { hugs(box, upper, lower, thickness - 1) }
+
     bottom = min(top + thickness, end)
-    boxes.push(band(upper, lower, top, bottom))
+    box = band(upper, lower, top, bottom)
+    proof tight_box_hugs(box, upper, lower, thickness - 1)
+    boxes.push(box)
     top = bottom
   }
 
@@ -73,6 +99,8 @@ fn band(upper: Point, lower: Point, top: Int, bottom: Int) -> Rect {
       result.has(spot)
     }
   }
+
+  claim result.top == top and result.bottom == bottom and is_tight(result, upper, lower)
 
   (entering, leaving) = (crossing(upper, lower, top), crossing(upper, lower, bottom))
   box = Rect(min(entering.left, leaving.left), top, max(entering.right, leaving.right), bottom)
@@ -92,6 +120,7 @@ fn crossing(upper: Point, lower: Point, y: Int) -> Rect {
   require upper.y < lower.y, upper.y <= y <= lower.y
 
   claim offset(result.left, y, upper, lower) <= 0 <= offset(result.right, y, upper, lower)
+  claim offset(result.right - 1, y, upper, lower) < 0 < offset(result.left + 1, y, upper, lower)
 
   rise = lower.y - upper.y
   run = (lower.x - upper.x) * (y - upper.y)

@@ -38,6 +38,17 @@ pub spec fn Obstacle.has(self, spot: Spot) -> Bool {
   }
 }
 
+// Whether some of the obstacle is in a rectangle's interior.
+pub spec fn Obstacle.enters(self, rect: Rect) -> Bool {
+  any spot: Spot { @has(spot) and rect.surrounds(spot) }
+}
+
+// The same, except that for a segment each side first moves out by one less than the thickness.
+pub spec fn Obstacle.crowds(self, rect: Rect, thickness: Thickness) -> Bool {
+  margin = if self is :segment(_, _) { thickness - 1 } else { 0 }
+  any spot: Spot { @has(spot) and rect.nearly_surrounds(spot, margin) }
+}
+
 pub type Scene {
   pub readonly frame: Rect,
   pub readonly obstacles: List<Obstacle>,
@@ -207,6 +218,19 @@ fn Obstacle.cover(self, frame: Rect, thickness: Thickness) -> List<Rect> {
   claim every spot: Spot {
     if @has(spot) and frame.surrounds(spot) {
       any box in result { box.has(spot) }
+    }
+  }
+
+  claim every box in result {
+    every rect: Rect {
+      if rect.has_area() and box.intrudes_on(rect) { @crowds(rect, thickness) }
+    }
+  }
+
+  // A point or a box is its own stand-in, so where that intrudes, a spot of it does.
+  prove every box: Rect, rect: Rect {
+    if rect.has_area() and box.intrudes_on(rect) and @has(box.spot_in(rect)) {
+      @crowds(rect, thickness)
     }
   }
 

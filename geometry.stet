@@ -130,6 +130,25 @@ pub spec fn Rect.surrounds(self, spot: Spot) -> Bool {
     and @top * spot.scale < spot.y < @bottom * spot.scale
 }
 
+// Whether a spot would be in this rectangle's interior if each side moved out by `margin`.
+pub spec fn Rect.nearly_surrounds(self, spot: Spot, margin: Int) -> Bool {
+  spot.scale > 0
+    and (@left - margin) * spot.scale < spot.x < (@right + margin) * spot.scale
+    and (@top - margin) * spot.scale < spot.y < (@bottom + margin) * spot.scale
+}
+
+// A spot of this box that's in the interior of `room`, if it intrudes there.
+pub spec fn Rect.spot_in(self, room: Rect) -> Spot {
+  claim @has(result)
+  claim if room.has_area() and @intrudes_on(room) { room.surrounds(result) }
+
+  Spot {
+    x: min(max(2 * room.left + 1, 2 * @left), 2 * @right),
+    y: min(max(2 * room.top + 1, 2 * @top), 2 * @bottom),
+    scale: 2,
+  }
+}
+
 // Whether a spot is on the segment from a to b: within its bounds, and in line with its ends.
 pub spec fn lies_on(spot: Spot, a: Point, b: Point) -> Bool {
   Rect.between(a, b).has(spot)

@@ -44,3 +44,129 @@ proof fn covers_transposed(columns: [Rect], boxes: [Rect], a: Point, b: Point, f
     prove any box in columns { box.has(mirrored) }
   }
 }
+
+// Whether the segment reaches past each of the box's sides, once that side has moved in by 1.
+spec fn is_tight(box: Rect, upper: Point, lower: Point) -> Bool {
+  (leftmost, rightmost) = if upper.x <= lower.x {
+    (box.top, box.bottom)
+  } else {
+    (box.bottom, box.top)
+  }
+
+  offset(box.right - 1, rightmost, upper, lower) < 0 < offset(box.left + 1, leftmost, upper, lower)
+}
+
+// The spot that's step / steps of the way from one end of a segment to the other.
+spec fn along(upper: Point, lower: Point, step: Int, steps: Int) -> Spot {
+  Spot {
+    x: upper.x * steps + (lower.x - upper.x) * step,
+    y: upper.y * steps + (lower.y - upper.y) * step,
+    scale: steps,
+  }
+}
+
+proof fn along_lies_on(upper: Point, lower: Point, step: Int, steps: Int) {
+  require 0 <= step <= steps, steps > 0
+
+  claim lies_on(along(upper, lower, step, steps), upper, lower)
+}
+
+proof fn tight_box_hugs(box: Rect, upper: Point, lower: Point, margin: Int) {
+  require upper.x != lower.x, upper.y <= box.top < box.bottom <= lower.y
+  require is_tight(box, upper, lower), box.height() - 1 <= margin
+
+  claim hugs(box, upper, lower, margin)
+
+  prove every rect: Rect {
+    if rect.has_area() and box.intrudes_on(rect) {
+      any spot: Spot {
+        lies_on(spot, upper, lower) and rect.nearly_surrounds(spot, margin)
+      }
+    }
+  } by {
+    passes_over(rect, box, upper, lower, margin)
+  }
+}
+
+// Somewhere between the box's top and bottom, the segment is between the rectangle's sides.
+proof fn passes_over(rect: Rect, box: Rect, upper: Point, lower: Point, margin: Int) {
+  require upper.x != lower.x, upper.y <= box.top < box.bottom <= lower.y
+  require is_tight(box, upper, lower), box.height() - 1 <= margin
+  require rect.has_area(), box.intrudes_on(rect)
+
+  claim any spot: Spot {
+    lies_on(spot, upper, lower) and rect.nearly_surrounds(spot, margin)
+  }
+
+  // With rise * run steps, the segment is on a step wherever it crosses a line of the grid. The
+  // spot is half a step after it has passed both the box's top and the rectangle's nearer side.
+  (rise, run) = (lower.y - upper.y, (lower.x - upper.x).abs())
+  (near, far) = if upper.x < lower.x {
+    (rect.left - upper.x, rect.right - upper.x)
+  } else {
+    (upper.x - rect.right, upper.x - rect.left)
+  }
+
+  (top, bottom) = (box.top - upper.y, box.bottom - upper.y)
+  if upper.x < lower.x {
+    mul_monotonic(near, box.right - 1 - upper.x, rise)
+    mul_monotonic(box.left + 1 - upper.x, far, rise)
+  } else {
+    mul_monotonic(near, upper.x - box.left - 1, rise)
+    mul_monotonic(upper.x - box.right + 1, far, rise)
+  }
+
+  prove near * rise < bottom * run
+  prove top * run < far * rise
+  (step, steps) = (2 * max(near * rise, top * run) + 1, 2 * rise * run)
+  prove 2 * near * rise < step < 2 * far * rise
+  prove 2 * top * run < step < 2 * bottom * run
+  prove near * steps < run * step < far * steps
+  prove top * steps < rise * step < bottom * steps
+  prove 0 <= step <= steps
+  along_lies_on(upper, lower, step, steps)
+  spot = along(upper, lower, step, steps)
+  prove rect.left * steps < spot.x < rect.right * steps
+  prove box.top * steps < spot.y < box.bottom * steps
+  prove (rect.top - margin) * steps <= box.top * steps
+  prove box.bottom * steps <= (rect.bottom + margin) * steps
+  prove rect.nearly_surrounds(spot, margin)
+}
+
+proof fn level_bounds_hug(a: Point, b: Point, margin: Int) {
+  require a.y == b.y, margin >= 0
+
+  claim hugs(Rect.between(a, b), a, b, margin)
+
+  box = Rect.between(a, b)
+  prove every rect: Rect {
+    if rect.has_area() and box.intrudes_on(rect) {
+      any spot: Spot { lies_on(spot, a, b) and rect.nearly_surrounds(spot, margin) }
+    }
+  } by {
+    prove lies_on(box.spot_in(rect), a, b) and rect.nearly_surrounds(box.spot_in(rect), margin)
+  }
+}
+
+proof fn hugs_transposed(box: Rect, a: Point, b: Point, margin: Int) {
+  require hugs(box, a.transposed(), b.transposed(), margin)
+
+  claim hugs(box.transposed(), a, b, margin)
+
+  prove every rect: Rect {
+    if rect.has_area() and box.transposed().intrudes_on(rect) {
+      any spot: Spot { lies_on(spot, a, b) and rect.nearly_surrounds(spot, margin) }
+    }
+  } by {
+    prove box.intrudes_on(rect.transposed())
+    prove every found: Spot {
+      if lies_on(found, a.transposed(), b.transposed())
+          and rect.transposed().nearly_surrounds(found, margin) {
+        any spot: Spot { lies_on(spot, a, b) and rect.nearly_surrounds(spot, margin) }
+      }
+    } by {
+      mirrored = Spot { x: found.y, y: found.x, scale: found.scale }
+      prove lies_on(mirrored, a, b) and rect.nearly_surrounds(mirrored, margin)
+    }
+  }
+}

@@ -186,6 +186,10 @@ pub fn Scene.stops(self, room: Rect) -> Stops {
 fn Scene.stop(self, room: Rect, side: Side) -> Stop {
   claim (result is :frame) == (room.edge(side) == @frame.edge(side))
   claim if result is :obstacles(indexes) {
+    every i in 1..indexes.size { indexes[i - 1] < indexes[i] }
+  }
+
+  claim if result is :obstacles(indexes) {
     (every index in indexes { index < @obstacles.size }) and every index, obstacle in @obstacles {
       indexes.has(index) == any box in obstacle.cover(@frame, @thickness) { box.stops(room, side) }
     }

@@ -2,7 +2,7 @@
 // is only here for its proofs, and the package's users can't import it.
 
 import ./emptyrect { Placement, Point, Proportion, Rect, Scene, Side, Spot }
-import ./geometry { is_empty, is_room, rests }
+import ./geometry { is_empty, is_room, max_coordinate, rests }
 import ./goal { Goal, Label, Shape }
 import ./sweep { is_in_order }
 
@@ -53,6 +53,129 @@ pub proof fn rooms_are_maximal(rect: Rect, frame: Rect, boxes: [Rect]) {
 pub proof fn every_side_is_stopped(scene: Scene, room: Rect, side: Side) {
   claim if scene.rooms().has(room) and scene.stops(room).on(side) is :obstacles(indexes) {
     indexes.size > 0
+  }
+}
+
+// The claims above are about the boxes that stand in for the obstacles. The next few are about the
+// points, boxes and segments themselves.
+
+// Whether a rectangle has some area, lies in the frame, and has no obstacle in its interior.
+spec fn is_clear(rect: Rect, scene: Scene) -> Bool {
+  rect.has_area()
+    and scene.frame.contains(rect)
+    and every obstacle in scene.obstacles { not obstacle.enters(rect) }
+}
+
+// The same, and it keeps one less than the scene's thickness away from each segment.
+spec fn is_well_clear(rect: Rect, scene: Scene) -> Bool {
+  rect.has_area()
+    and scene.frame.contains(rect)
+    and every obstacle in scene.obstacles { not obstacle.crowds(rect, scene.thickness) }
+}
+
+// Whether the stand-ins lose nothing.
+spec fn is_exact(scene: Scene) -> Bool {
+  scene.thickness == 1 or every obstacle in scene.obstacles { obstacle is not :segment(_, _) }
+}
+
+// Being empty of the stand-ins lies between being clear and being well clear.
+proof fn stand_ins_are_faithful(scene: Scene, rect: Rect) {
+  claim if scene.boxes() returns boxes {
+    (if is_well_clear(rect, scene) { is_empty(rect, scene.frame, boxes) })
+      and (if is_empty(rect, scene.frame, boxes) { is_clear(rect, scene) })
+  }
+
+  claim if is_exact(scene) { is_well_clear(rect, scene) == is_clear(rect, scene) }
+
+  prove every spot: Spot { rect.nearly_surrounds(spot, 0) == rect.surrounds(spot) }
+  prove every spot: Spot, box: Rect {
+    if box.has(spot) and rect.surrounds(spot) { box.intrudes_on(rect) }
+  }
+
+  prove every spot: Spot {
+    if scene.frame.contains(rect) and rect.surrounds(spot) { scene.frame.surrounds(spot) }
+  }
+}
+
+// At a thickness of 1, or with no segments, the list is just the maximal rectangles that are clear.
+pub proof fn exact_rooms_are_the_maximal_rectangles(scene: Scene, rect: Rect) {
+  require is_exact(scene)
+
+  claim if scene.rooms() returns rooms {
+    rooms.has(rect)
+      == (is_clear(rect, scene) and every other: Rect {
+        if is_clear(other, scene) and other.contains(rect) { other == rect }
+      })
+  }
+
+  if scene.rooms() returns _ and scene.boxes() returns boxes {
+    prove every other: Rect {
+      is_clear(other, scene) == is_empty(other, scene.frame, boxes)
+    } by {
+      stand_ins_are_faithful(scene, other)
+    }
+
+    if is_clear(rect, scene) { rooms_are_maximal(rect, scene.frame, boxes) }
+  }
+}
+
+// What's less than one unit from a side, on either hand.
+spec fn strip_along(room: Rect, side: Side) -> Rect {
+  require -max_coordinate < room.edge(side) < max_coordinate
+
+  match side {
+    :left => Rect { ..room, left: room.left - 1, right: room.left + 1 }
+    :top => Rect { ..room, top: room.top - 1, bottom: room.top + 1 }
+    :right => Rect { ..room, left: room.right - 1, right: room.right + 1 }
+    :bottom => Rect { ..room, top: room.bottom - 1, bottom: room.bottom + 1 }
+  }
+}
+
+// A side names each obstacle that it would run into if it moved out by 1. Any other that it names
+// is a segment that passes less than the thickness from that side.
+pub proof fn stops_are_at_their_side(scene: Scene, room: Rect, side: Side, index: Size) {
+  require index < scene.obstacles.size
+
+  claim if scene.rooms() returns rooms
+      and rooms.has(room)
+      and scene.stops(room) returns stops
+      and stops.on(side) is :obstacles(indexes) {
+    spec obstacle = scene.obstacles[index]
+    spec strip = strip_along(room, side)
+    (if obstacle.enters(strip) { indexes.has(index) })
+      and (if indexes.has(index) { obstacle.crowds(strip, scene.thickness) })
+  }
+
+  if scene.rooms() returns rooms and rooms.has(room) and room.edge(side) != scene.frame.edge(side) {
+    strip = strip_along(room, side)
+    prove strip.has_area() and scene.frame.contains(strip)
+    prove every box: Rect {
+      if not box.intrudes_on(room) { box.stops(room, side) == box.intrudes_on(strip) }
+    }
+
+    prove every spot: Spot, box: Rect {
+      if box.has(spot) and strip.surrounds(spot) { box.intrudes_on(strip) }
+    }
+
+    prove every spot: Spot {
+      if strip.surrounds(spot) { scene.frame.surrounds(spot) }
+    }
+  }
+}
+
+// Each side of a room is on the frame, or on a point or a box, or is less than the thickness from a
+// segment.
+pub proof fn every_side_rests_on_something(scene: Scene, room: Rect, side: Side) {
+  claim if scene.rooms() returns rooms
+      and rooms.has(room)
+      and room.edge(side) != scene.frame.edge(side) {
+    any obstacle in scene.obstacles { obstacle.crowds(strip_along(room, side), scene.thickness) }
+  }
+
+  if scene.rooms() returns rooms and rooms.has(room) and room.edge(side) != scene.frame.edge(side) {
+    strip = strip_along(room, side)
+    prove any box in scene.boxes() { box.intrudes_on(strip) }
+    stand_ins_are_faithful(scene, strip)
   }
 }
 

@@ -3,7 +3,7 @@
 
 import ./emptyrect { Placement, Point, Proportion, Rect, Scene, Side, Spot }
 import ./geometry { is_empty, is_room, max_coordinate, rests }
-import ./goal { Goal, Label, Shape }
+import ./goal { Goal, Label, Shape, comes_as_near, holds_as_much }
 import ./sweep { is_in_order }
 
 // No part of any obstacle is in a room's interior, even between the grid's points.
@@ -97,6 +97,26 @@ proof fn stand_ins_are_faithful(scene: Scene, rect: Rect) {
   }
 }
 
+// No part of any obstacle is in the room that's picked, which the pick's box is inside.
+pub proof fn picks_cover_nothing(scene: Scene, shape: Shape, label: Label) {
+  claim if scene.largest() returns some(found) { is_clear(found.room, scene) }
+  claim if scene.largest_shaped(shape.width, shape.height) returns some(found) {
+    is_clear(found.room, scene)
+  }
+
+  claim if scene.nearest(label.anchor, label.width, label.height) returns some(found) {
+    is_clear(found.room, scene)
+  }
+
+  if scene.boxes() returns boxes {
+    prove every rect: Rect {
+      if is_empty(rect, scene.frame, boxes) { is_clear(rect, scene) }
+    } by {
+      stand_ins_are_faithful(scene, rect)
+    }
+  }
+}
+
 // At a thickness of 1, or with no segments, the list is just the maximal rectangles that are clear.
 pub proof fn exact_rooms_are_the_maximal_rectangles(scene: Scene, rect: Rect) {
   require is_exact(scene)
@@ -176,6 +196,92 @@ pub proof fn every_side_rests_on_something(scene: Scene, room: Rect, side: Side)
     strip = strip_along(room, side)
     prove any box in scene.boxes() { box.intrudes_on(strip) }
     stand_ins_are_faithful(scene, strip)
+  }
+}
+
+// An empty rectangle can be grown, a side at a time, until it's a room.
+spec fn grown_to_a_room(rect: Rect, frame: Rect, boxes: [Rect]) -> Rect {
+  require is_empty(rect, frame, boxes)
+  decreases frame.width() + frame.height() - rect.width() - rect.height()
+
+  claim is_room(result, frame, boxes) and result.contains(rect)
+
+  grown = if not rests(rect, :left, frame, boxes) {
+    Rect { ..rect, left: rect.left - 1 }
+  } else if not rests(rect, :top, frame, boxes) {
+    Rect { ..rect, top: rect.top - 1 }
+  } else if not rests(rect, :right, frame, boxes) {
+    Rect { ..rect, right: rect.right + 1 }
+  } else if not rests(rect, :bottom, frame, boxes) {
+    Rect { ..rect, bottom: rect.bottom + 1 }
+  } else {
+    return rect
+  }
+
+  grown_to_a_room(grown, frame, boxes)
+}
+
+// No free space is missed. With the claims below, a pick is the best of all the rectangles that are
+// well clear, and not only of the rooms.
+pub proof fn free_space_is_in_a_room(scene: Scene, rect: Rect) {
+  require is_well_clear(rect, scene)
+
+  claim if scene.rooms() returns rooms {
+    any room in rooms { room.contains(rect) }
+  }
+
+  stand_ins_are_faithful(scene, rect)
+  if scene.rooms() returns rooms and scene.boxes() returns boxes {
+    prove rooms.has(grown_to_a_room(rect, scene.frame, boxes))
+  }
+}
+
+pub proof fn nothing_beats_the_largest(scene: Scene, rect: Rect) {
+  require is_well_clear(rect, scene)
+
+  claim if scene.largest() returns pick { pick is some(found) and rect.area() <= found.room.area() }
+
+  stand_ins_are_faithful(scene, rect)
+  if scene.largest() returns _ and scene.boxes() returns boxes {
+    prove rect.area() <= grown_to_a_room(rect, scene.frame, boxes).area()
+  }
+}
+
+pub proof fn nothing_beats_the_shaped(
+  scene: Scene,
+  rect: Rect,
+  width: Proportion,
+  height: Proportion,
+) {
+  require is_well_clear(rect, scene)
+
+  claim if scene.largest_shaped(width, height) returns pick {
+    pick is some(found) and holds_as_much(found.room, rect, width, height)
+  }
+
+  stand_ins_are_faithful(scene, rect)
+  if scene.largest_shaped(width, height) returns _ and scene.boxes() returns boxes {
+    prove holds_as_much(grown_to_a_room(rect, scene.frame, boxes), rect, width, height)
+  }
+}
+
+pub proof fn nothing_beats_the_nearest(
+  scene: Scene,
+  rect: Rect,
+  anchor: Point,
+  width: Size,
+  height: Size,
+) {
+  require is_well_clear(rect, scene), rect.width() >= width, rect.height() >= height
+
+  claim if scene.nearest(anchor, width, height) returns pick {
+    pick is some(found) and comes_as_near(found.box, rect, anchor)
+  }
+
+  stand_ins_are_faithful(scene, rect)
+  if scene.nearest(anchor, width, height) returns _ and scene.boxes() returns boxes {
+    room = grown_to_a_room(rect, scene.frame, boxes)
+    prove room.width() >= width and room.height() >= height
   }
 }
 

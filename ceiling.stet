@@ -32,26 +32,46 @@ pub spec fn Ceiling.clears(self, left: Int, right: Int, y: Int) -> Bool {
     and every x in left + 1..right { @line_depth(x) <= y }
 }
 
+// Whether a box can be hung on the ceiling.
+pub spec fn Ceiling.is_made_for(self, box: Rect) -> Bool {
+  @levels.is_cut(2 * box.left) and @levels.is_cut(2 * box.right + 1)
+}
+
 // A flat ceiling at `depth`, which has room for these boxes to be hung on it later.
 pub fn Ceiling.new(depth: Coordinate, boxes: [Rect]) -> Ceiling {
   claim every x: Coordinate {
     result.line_depth(x) == depth and result.column_depth(x) == depth
   }
 
+  claim every box in boxes { result.is_made_for(box) }
+
   var cuts: List<Int> = [line(-max_coordinate), column_after(max_coordinate)]
-  for box in boxes {
+  for at, box in boxes {
     invariant every cut in cuts { line(-max_coordinate) <= cut <= column_after(max_coordinate) }
+    invariant every done in boxes[..at] {
+      cuts.has(line(done.left)) and cuts.has(column_after(done.right))
+    }
 
     cuts.extend([line(box.left), column_after(box.right)])
   }
 
+  spec listed = cuts
   cuts.sort()
+  prove every cut in listed { cuts.has(cut) }
   cuts.dedup()
+  prove every cut in listed { cuts.has(cut) }
+  prove every box in boxes {
+    cuts.has(line(box.left)) and cuts.has(column_after(box.right))
+  }
+
   Ceiling { levels: Levels(cuts, depth) }
 }
 
 // Hangs one of the boxes that the ceiling was made for.
 pub fn Ceiling.hang(edit self, box: Rect) {
+  proved require @is_made_for(box)
+
+  claim every other: Rect { @is_made_for(other) == (old self).is_made_for(other) }
   claim every x: Coordinate {
     spec was = (old self).line_depth(x)
     @line_depth(x) == if box.left <= x <= box.right { max(was, box.bottom) } else { was }

@@ -38,8 +38,14 @@ spec fn Levels.peak(self) -> Int {
   if halves.first.high >= halves.second.high { halves.first.peak() } else { halves.second.peak() }
 }
 
-// The cells from the first cut up to the last, all at one level. The cuts have to be increasing,
-// and a range that's raised later has to start and end at a cut.
+// Whether a range can start or end here, because that splits no leaf.
+pub spec fn Levels.is_cut(self, position: Int) -> Bool {
+  if position <= @start or position >= @end { return true }
+  halves = @halves else return false
+  halves.first.is_cut(position) and halves.second.is_cut(position)
+}
+
+// The cells from the first cut up to the last, all at one level. The cuts have to be increasing.
 // allow(deep-input): each call halves the cuts, so the tree is never more than 64 deep.
 pub fn Levels.new(cuts: [Int], level: Int) -> Levels {
   require cuts.size >= 2
@@ -48,6 +54,7 @@ pub fn Levels.new(cuts: [Int], level: Int) -> Levels {
   claim terminates
   claim result.start == cuts[0] and result.end == cuts[cuts.size - 1]
   claim result.low == level and result.high == level
+  claim every cut in cuts { result.is_cut(cut) }
 
   middle = cuts.size / 2
   halves = if cuts.size == 2 {
@@ -64,8 +71,11 @@ pub fn Levels.new(cuts: [Int], level: Int) -> Levels {
 
 // Raises the cells in from..to that are below `level` up to it.
 pub fn Levels.raise(edit self, from: Int, to: Int, level: Int) {
+  proved require @is_cut(from) and @is_cut(to)
+
   claim terminates
   claim @start == old @start and @end == old @end
+  claim every position: Int { @is_cut(position) == (old self).is_cut(position) }
   claim @high == if @misses(from, to) { old @high } else { max(old @high, level) }
   claim every cell in @start..@end {
     @at(cell)
@@ -78,7 +88,7 @@ pub fn Levels.raise(edit self, from: Int, to: Int, level: Int) {
     return
   }
 
-  edit halves = @halves else panic("a range that's raised starts and ends at a cut")
+  edit halves = @halves else never
   halves.first.raise(from, to, level)
   halves.second.raise(from, to, level)
   @low = max(@low, min(halves.first.low, halves.second.low))

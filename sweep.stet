@@ -19,6 +19,7 @@ pub type Sweep {
   claim @frame.top <= @y <= @frame.bottom and is_in_reading_order(@boxes)
   claim @hung <= @boxes.size and every i in 0..@hung { @boxes[i].top <= @y }
   claim shows(@ceiling, @frame, @boxes, @hung)
+  claim every box in @boxes { @ceiling.is_made_for(box) }
 
 // Rooms are listed by their bottoms, then their left sides, and then the shortest first. No room
 // comes before itself, so a list that's in this order has no repeats.
@@ -85,6 +86,7 @@ pub fn Sweep.next_rooms(edit self) -> List<Rect>? {
   while @boxes.get(@hung) is some(box) and box.top <= @y {
     invariant @hung <= @boxes.size and every i in 0..@hung { @boxes[i].top <= @y }
     invariant shows(@ceiling, @frame, @boxes, @hung)
+    invariant every other in @boxes { @ceiling.is_made_for(other) }
 
     @ceiling.hang(box)
     @hung += 1

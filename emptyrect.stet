@@ -89,6 +89,7 @@ pub fn Scene.new(
 // Every room, in order of their bottoms, then their left sides, and then the shortest first.
 pub fn Scene.rooms(self) -> List<Rect> {
   claim terminates
+  claim never panics except ["deep recursion"]
   claim every rect: Rect { result.has(rect) == is_room(rect, @frame, @boxes()) }
   claim sweep.is_in_order(result)
 
@@ -97,6 +98,8 @@ pub fn Scene.rooms(self) -> List<Rect> {
 
 // The room with the greatest area, or none if there's no room at all. The box is the whole room.
 pub fn Scene.largest(self) -> Placement? {
+  claim terminates
+  claim never panics except ["deep recursion"]
   claim if result is some(found) {
     is_room(found.room, @frame, @boxes()) and found.box == found.room
   }
@@ -114,6 +117,8 @@ pub fn Scene.largest(self) -> Placement? {
 // The room that holds the biggest box of these proportions, such as 16 to 9, or none if there's no
 // room at all. The box is in the middle of the room, with its size rounded down to whole units.
 pub fn Scene.largest_shaped(self, width: Proportion, height: Proportion) -> Placement? {
+  claim terminates
+  claim never panics except ["deep recursion"]
   claim if result is some(found) {
     is_room(found.room, @frame, @boxes())
       and found.room.contains(found.box)
@@ -121,11 +126,14 @@ pub fn Scene.largest_shaped(self, width: Proportion, height: Proportion) -> Plac
   }
 
   claim if result is some(found) { found.stops == @stops(found.room) }
-  claim every other: Rect {
-    if is_room(other, @frame, @boxes()) {
-      result is some(found)
-        and holds_as_much(found.room, other, width, height)
-        and if holds_as_much(other, found.room, width, height) { wins_tie(found.room, other) }
+  claim @boxes() returns _
+  claim if @boxes() returns boxes {
+    every other: Rect {
+      if is_room(other, @frame, boxes) {
+        result is some(found)
+          and holds_as_much(found.room, other, width, height)
+          and if holds_as_much(other, found.room, width, height) { wins_tie(found.room, other) }
+      }
     }
   }
 
@@ -135,6 +143,8 @@ pub fn Scene.largest_shaped(self, width: Proportion, height: Proportion) -> Plac
 // Of the rooms that hold a box of this size, the one that comes nearest to `anchor`, or none if no
 // room holds it. The box is centered on the anchor, as nearly as that room allows.
 pub fn Scene.nearest(self, anchor: Point, width: Size, height: Size) -> Placement? {
+  claim terminates
+  claim never panics except ["deep recursion"]
   claim if result is some(found) {
     is_room(found.room, @frame, @boxes())
       and found.room.contains(found.box)
@@ -173,6 +183,8 @@ fn Scene.pick(self, wanted: Goal) -> Placement? {
 
 // What keeps each side of a room from moving outward. This looks at every obstacle.
 pub fn Scene.stops(self, room: Rect) -> Stops {
+  claim terminates
+  claim never panics
   claim every side: Side { result.on(side) == @stop(room, side) }
 
   Stops {
@@ -209,6 +221,8 @@ fn Scene.stop(self, room: Rect, side: Side) -> Stop {
 // The boxes that stand in for the obstacles: a box itself, a point as a box with no size, and a
 // segment's chain.
 pub fn Scene.boxes(self) -> List<Rect> {
+  claim terminates
+  claim never panics
   claim every box: Rect {
     result.has(box) == any obstacle in @obstacles { obstacle.cover(@frame, @thickness).has(box) }
   }

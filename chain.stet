@@ -15,6 +15,10 @@ pub type Thickness = Int where 1 <= it <= 2 * max_coordinate
 const default_max_boxes = 4096
 
 pub fn default_thickness(frame: Rect) -> Thickness {
+  // It's the thinnest that 4096 boxes can span the frame with.
+  spec longer = max(frame.width(), frame.height())
+  claim longer <= 4096 * result and (result == 1 or longer > 4096 * (result - 1))
+
   max(max(frame.width(), frame.height()).ceil_div(default_max_boxes), 1)
 }
 
@@ -37,10 +41,17 @@ pub spec fn hugs(box: Rect, a: Point, b: Point, margin: Int) -> Bool {
   }
 }
 
+// Whether a chain has just one box, or no more than it takes to span `extent`.
+pub spec fn is_short(boxes: [Rect], extent: Int, thickness: Int) -> Bool {
+  boxes.size <= 1 or (boxes.size - 1) * thickness < extent
+}
+
 // Boxes that cover the part of the segment that's in the frame. They're the same from either end.
 pub fn cover(a: Point, b: Point, frame: Rect, thickness: Thickness) -> List<Rect> {
   claim covers(result, a, b, frame)
   claim every box in result { hugs(box, a, b, thickness - 1) }
+  claim every box in result { min(box.width(), box.height()) <= thickness }
+  claim is_short(result, max(frame.width(), frame.height()), thickness)
 
   if (b.y - a.y).abs() <= (b.x - a.x).abs() { return rows(a, b, frame, thickness) }
   columns = rows(a.transposed(), b.transposed(), frame.transposed(), thickness)
@@ -59,6 +70,8 @@ fn rows(a: Point, b: Point, frame: Rect, thickness: Thickness) -> List<Rect> {
 
   claim covers(result, a, b, frame)
   claim every box in result { hugs(box, a, b, thickness - 1) }
+  claim every box in result { box.height() <= thickness }
+  claim is_short(result, frame.height(), thickness)
 
   if a.y == b.y {
     proof level_bounds_hug(a, b, thickness - 1)
@@ -79,6 +92,8 @@ fn rows(a: Point, b: Point, frame: Rect, thickness: Thickness) -> List<Rect> {
     }
 
     invariant every box in boxes { hugs(box, upper, lower, thickness - 1) }
+    invariant boxes.size == 0 or start + (boxes.size - 1) * thickness < end
+    invariant top >= end or top == start + boxes.size * thickness
 
     bottom = min(top + thickness, end)
     box = band(upper, lower, top, bottom)

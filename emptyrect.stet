@@ -245,6 +245,12 @@ fn Obstacle.cover(self, frame: Rect, thickness: Thickness) -> List<Rect> {
     }
   }
 
+  claim if self is :segment(_, _) {
+    every box in result { min(box.width(), box.height()) <= thickness }
+  }
+
+  claim chain.is_short(result, max(frame.width(), frame.height()), thickness)
+
   // A point or a box is its own stand-in, so where that intrudes, a spot of it does.
   prove every box: Rect, rect: Rect {
     if rect.has_area() and box.intrudes_on(rect) and @has(box.spot_in(rect)) {

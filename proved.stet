@@ -1,7 +1,7 @@
 // The package's promises that compare calls, or that say what a room is in other words. This file
 // is only here for its proofs, and the package's users can't import it.
 
-import ./emptyrect { Placement, Point, Proportion, Rect, Scene, Side, Spot }
+import ./emptyrect { Obstacle, Placement, Point, Proportion, Rect, Scene, Side, Spot }
 import ./geometry { is_empty, is_room, max_coordinate, rests }
 import ./goal { Goal, Label, Shape, comes_as_near, holds_as_much }
 import ./sweep { is_in_order }
@@ -283,6 +283,14 @@ pub proof fn nothing_beats_the_nearest(
     room = grown_to_a_room(rect, scene.frame, boxes)
     prove room.width() >= width and room.height() >= height
   }
+}
+
+// The default thickness loses nothing on a screen, and keeps a chain short in a frame of any size.
+pub proof fn the_default_is_exact_or_short(frame: Rect, obstacles: List<Obstacle>) {
+  spec scene = Scene(frame, obstacles)
+
+  claim if frame.width() <= 4096 and frame.height() <= 4096 { is_exact(scene) }
+  claim if obstacles.size == 1 and scene.boxes() returns boxes { boxes.size <= 4096 }
 }
 
 // Whether two scenes differ at most in the order of their obstacles.

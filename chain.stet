@@ -64,6 +64,12 @@ pub fn cover(a: Point, b: Point, frame: Rect, thickness: Thickness) -> List<Rect
   boxes
 }
 
+pub proof fn cover_ignores_direction(a: Point, b: Point, frame: Rect, thickness: Thickness) {
+  claim if cover(a, b, frame, thickness) returns x and cover(b, a, frame, thickness) returns y {
+    x == y
+  }
+}
+
 // Cuts the segment into horizontal bands, and leaves out those above or below the frame.
 fn rows(a: Point, b: Point, frame: Rect, thickness: Thickness) -> List<Rect> {
   proved require (b.y - a.y).abs() <= (b.x - a.x).abs()
@@ -78,9 +84,21 @@ fn rows(a: Point, b: Point, frame: Rect, thickness: Thickness) -> List<Rect> {
     return [Rect.between(a, b)]
   }
 
-  (upper, lower) = if a.y < b.y { (a, b) } else { (b, a) }
-  (start, end) = (max(upper.y, frame.top), min(lower.y, frame.bottom))
+  if a.y < b.y { bands(a, b, frame, thickness) } else { bands(b, a, frame, thickness) }
+}
 
+// The same for a slanted segment, from its upper end.
+fn bands(upper: Point, lower: Point, frame: Rect, thickness: Thickness) -> List<Rect> {
+  proved require upper.y < lower.y and upper.x != lower.x
+
+  claim covers(result, upper, lower, frame)
+  claim every box in result {
+    hugs(box, upper, lower, thickness - 1) and box.height() <= thickness
+  }
+
+  claim is_short(result, frame.height(), thickness)
+
+  (start, end) = (max(upper.y, frame.top), min(lower.y, frame.bottom))
   var boxes = List<Rect>(), top = start
   while top < end {
     invariant every spot: Spot {

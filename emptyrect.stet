@@ -15,6 +15,8 @@ import ./goal {
 }
 import ./sweep
 
+part proofs/emptyrect
+
 pub const max_coordinate = geometry.max_coordinate
 
 pub type Coordinate = geometry.Coordinate

@@ -293,9 +293,14 @@ pub proof fn the_default_is_exact_or_short(frame: Rect, obstacles: List<Obstacle
   claim if obstacles.size == 1 and scene.boxes() returns boxes { boxes.size <= 4096 }
 }
 
-// Whether two scenes differ at most in the order of their obstacles.
-spec fn is_reordering(a: Scene, b: Scene) -> Bool {
-  a.frame == b.frame and a.thickness == b.thickness and is_permutation(a.obstacles, b.obstacles)
+// Whether two scenes differ at most in the order of their obstacles, in how often one is repeated,
+// and in which end of a segment comes first.
+spec fn is_reordering(a: Scene, b: Scene) -> Bool { a.is_part_of(b) and b.is_part_of(a) }
+
+pub proof fn a_shuffle_is_a_reordering(a: Scene, b: Scene) {
+  require a.frame == b.frame, a.thickness == b.thickness, is_permutation(a.obstacles, b.obstacles)
+
+  claim is_reordering(a, b)
 }
 
 spec fn is_same_place(a: Placement?, b: Placement?) -> Bool {
@@ -309,6 +314,8 @@ proof fn has_same_rooms(a: Scene, b: Scene) {
     every rect: Rect { is_room(rect, a.frame, x) == is_room(rect, b.frame, y) }
   }
 
+  a.shares_its_boxes(b)
+  b.shares_its_boxes(a)
   if a.boxes() returns x and b.boxes() returns y {
     prove every box: Rect { x.has(box) == y.has(box) }
   }

@@ -20,7 +20,8 @@ SPEC.md leaves these open. Each says what the package does today.
 ## Other rules
 - A room has some width and some height, so a frame with no area has no rooms.
 - A box with no width or no height is still an obstacle, like a line or a point.
-- An obstacle that only touches a room's corner doesn't stop either side there.
+- A point or a box that only touches a room's corner doesn't stop either side there. A slanted
+  segment that passes through the corner stops both, since either side would run into it.
 - A side that's on the frame is reported as `:frame`, even if an obstacle outside touches it too.
 - Shaped boxes are compared exactly. The one that's returned is then rounded down to whole units, so
   extreme proportions can leave it with no width or no height.

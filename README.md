@@ -17,7 +17,7 @@ fn main() {
 
   if scene.nearest(Point(80, 45), 30, 12) is some(caption) {
     Console.print("{caption.box}")  // Rect { left: 65, top: 45, right: 95, bottom: 57 }
-    if caption.stops.top is :obstacles(indexes) { Console.print("{indexes}") }  // [0]
+    if caption.stops.top is :obstacles(indexes) { Console.print("{indexes}") }  // [0, 2]
   }
 }
 ```
@@ -43,8 +43,9 @@ further left, and then the wider.
 - **Coordinates** go up to a billion either way. One that's out of range panics, as does a `Rect`
   whose sides are swapped. For outside data, use `Coordinate.of(n)` and `Rect.between(a, b)`.
 - **Segments** are covered by chains of boxes. At a thickness of 1 that loses nothing, and it's the
-  default for frames of up to 4096 a side. `Scene(frame, obstacles, thickness: 8)` is faster, but a
-  room may then stop up to 8 short of a segment. A chain has a box for each `thickness` of the
+  default for frames of up to 4096 a side. `Scene(frame, obstacles, thickness: 8)` is faster, but
+  space within 7 of a segment may then go unused. Along a segment that's nearly level or upright,
+  that can shorten a room by much more than 7. A chain has a box for each `thickness` of the
   segment's shorter extent, so a small thickness in a huge frame takes a lot of memory.
 
 ## Speed

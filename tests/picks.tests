@@ -94,6 +94,20 @@ test "a caption goes in the nearest room that's big enough" {
   expect scene.nearest(Point(3, 5), 5, 1) is none
 }
 
+test "the README's example gives what it says" {
+  scene = Scene(Rect(0, 0, 100, 60), [
+    :point(Point(80, 45)),
+    :box(Rect(0, 0, 30, 10)),
+    :segment(Point(0, 60), Point(100, 10)),
+  ])
+
+  caption = scene.nearest(Point(80, 45), 30, 12) else panic("it fits")
+  expect caption.box == Rect(65, 45, 95, 57) and caption.stops.top == :obstacles([0, 2])
+
+  // The segment passes through the top left corner.
+  expect caption.room == Rect(30, 45, 100, 60)
+}
+
 test "the anchor may be as far from the room as coordinates go" {
   far = 1_000_000_000
   corner = Rect(far - 1, far - 1, far, far)

@@ -18,6 +18,14 @@ test "a side names all that it rests on, and nothing that only meets its corner"
     == Stops { left: :frame, top: :frame, right: :obstacles([0, 3]), bottom: :obstacles([1]) }
 }
 
+test "a slanted segment through a corner stops both sides, unless it only points at the room" {
+  (frame, room) = (Rect(0, 0, 4, 4), Rect(2, 0, 4, 2))
+  passing = Scene(frame, [:segment(Point(0, 0), Point(4, 4))]).stops(room)
+  expect passing.left == :obstacles([0]) and passing.bottom == :obstacles([0])
+  pointing = Scene(frame, [:segment(Point(0, 4), Point(2, 2))]).stops(room)
+  expect pointing.left == :obstacles([]) and pointing.bottom == :obstacles([])
+}
+
 test "a side's stops are just what it would run into if it moved out" (seed: u64) {
   scene = random_scene(seed)
   indexes = List.filled_by(scene.obstacles.size, index => Size(index))

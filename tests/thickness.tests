@@ -75,6 +75,18 @@ test "a chain's boxes are as thick as the caller asked" {
   expect boxes.all(box => min(box.width(), box.height()) == thickness)
 }
 
+test "a thick chain can stop a side long before it would hit a shallow segment" {
+  (frame, shallow) = (Rect(0, 0, 1000, 8), Obstacle.segment(Point(0, 0), Point(800, 8)))
+  expect Scene(frame, [shallow], thickness: 1).rooms().has(Rect(100, 0, 1000, 1))
+  expect Scene(frame, [shallow], thickness: 8).rooms() == [Rect(800, 0, 1000, 8)]
+}
+
+test "a segment that passes just outside a corner changes nothing, however thick its chain is" {
+  frame = Rect(0, 0, 9, 9)
+  (a, b) = each((Point(-4, 4), Point(4, -4)), (Point(8, 12), Point(11, 3)))
+  expect Scene(frame, [:segment(a, b)], thickness: each(1, 3, 100)).rooms() == [frame]
+}
+
 test "by default a diagonal has 4096 steps, however large the frame is" {
   thickness = each(1, 2, 3, 100, 244_140)
   side = 4096 * thickness

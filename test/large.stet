@@ -14,6 +14,7 @@ fn main() {
   run("scattered points", scattered(huge, n), none)
   run("points on a screen", scattered(screen, n), none)
   run("a noisy line chart", line_chart(n), none)
+  run("long segments", stripes(n / 10_000), none)
   run("a grid", grid(side), 2 * (side + 1))
   run("a diagonal of points", diagonal(n), 4 * n)
   run("bars across a comb", comb(n / 2), n / 2 + 3)
@@ -54,6 +55,18 @@ fn line_chart(n: Int) -> Scene {
   var rng = random.new(2)
   samples = List.filled_by(n + 1, i => Point(i * screen.right / n, i * 700 / n + rng.below(300)))
   Scene(screen, List.filled_by(n, i => Obstacle.segment(samples[i], samples[i + 1])))
+}
+
+// Parallel diagonals across the whole frame, whose chains have the default thickness.
+fn stripes(n: Int) -> Scene {
+  gap = huge.right / (n + 1)
+  Scene(
+    huge,
+    List.filled_by(
+      n,
+      i => Obstacle.segment(Point(0, i * gap), Point(huge.right - i * gap, huge.bottom)),
+    ),
+  )
 }
 
 // Many obstacles share each row and each column.

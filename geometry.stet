@@ -22,6 +22,10 @@ pub fn Rect.new(left: Coordinate, top: Coordinate, right: Coordinate, bottom: Co
 
 // The rectangle that has these opposite corners, in either order.
 pub fn Rect.between(a: Point, b: Point) -> Rect {
+  // What it means to lie on a segment depends on this.
+  claim (result.left, result.right) == if a.x <= b.x { (a.x, b.x) } else { (b.x, a.x) }
+  claim (result.top, result.bottom) == if a.y <= b.y { (a.y, b.y) } else { (b.y, a.y) }
+
   Rect(min(a.x, b.x), min(a.y, b.y), max(a.x, b.x), max(a.y, b.y))
 }
 

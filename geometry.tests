@@ -5,6 +5,10 @@ fn dot(x: Coordinate, y: Coordinate) -> Rect { Rect(x, y, x, y) }
 expect Rect.between(Point(10, 0), Point(0, 6)) == room
 expect (room.width(), room.height(), room.area()) == (10, 6, 60)
 expect room.contains(room) and not room.contains(Rect(1, 1, 11, 5))
+expect room.has_point(Point(0, 0)) and room.has_point(Point(10, 6))
+expect not room.has_point(each(Point(-1, 3), Point(11, 3), Point(5, -1), Point(5, 7)))
+expect squared_distance(Point(1, -2), Point(4, 2)) == 25
+expect Side.all.map(side => Rect(1, 2, 3, 4).edge(side)) == [1, 2, 3, 4]
 expect room.has_area() and not Rect(3, 0, 3, 6).has_area()
 
 test "the largest rectangle's area is exact" {

@@ -46,20 +46,14 @@ pub fn Ceiling.new(depth: Coordinate, boxes: [Rect]) -> Ceiling {
   claim every box in boxes { result.is_made_for(box) }
 
   var cuts: List<Int> = [line(-max_coordinate), column_after(max_coordinate)]
-  for at, box in boxes {
+  for box in boxes {
     invariant every cut in cuts { line(-max_coordinate) <= cut <= column_after(max_coordinate) }
-    invariant every done in boxes[..at] {
-      cuts.has(line(done.left)) and cuts.has(column_after(done.right))
-    }
 
     cuts.extend([line(box.left), column_after(box.right)])
   }
 
-  spec listed = cuts
   cuts.sort()
-  prove every cut in listed { cuts.has(cut) }
   cuts.dedup()
-  prove every cut in listed { cuts.has(cut) }
   prove every box in boxes {
     cuts.has(line(box.left)) and cuts.has(column_after(box.right))
   }

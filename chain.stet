@@ -109,8 +109,6 @@ fn bands(upper: Point, lower: Point, frame: Rect, thickness: Thickness) -> List<
       }
     }
 
-    invariant every box in boxes { hugs(box, upper, lower, thickness - 1) }
-    invariant boxes.size == 0 or start + (boxes.size - 1) * thickness < end
     invariant top >= end or top == start + boxes.size * thickness
 
     bottom = min(top + thickness, end)

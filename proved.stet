@@ -87,13 +87,8 @@ proof fn stand_ins_are_faithful(scene: Scene, rect: Rect) {
 
   claim if is_exact(scene) { is_well_clear(rect, scene) == is_clear(rect, scene) }
 
-  prove every spot: Spot { rect.nearly_surrounds(spot, 0) == rect.surrounds(spot) }
   prove every spot: Spot, box: Rect {
     if box.has(spot) and rect.surrounds(spot) { box.intrudes_on(rect) }
-  }
-
-  prove every spot: Spot {
-    if scene.frame.contains(rect) and rect.surrounds(spot) { scene.frame.surrounds(spot) }
   }
 }
 
@@ -169,9 +164,6 @@ pub proof fn stops_are_at_their_side(scene: Scene, room: Rect, side: Side, index
   if scene.rooms() returns rooms and rooms.has(room) and room.edge(side) != scene.frame.edge(side) {
     strip = strip_along(room, side)
     prove strip.has_area() and scene.frame.contains(strip)
-    prove every box: Rect {
-      if not box.intrudes_on(room) { box.stops(room, side) == box.intrudes_on(strip) }
-    }
 
     prove every spot: Spot, box: Rect {
       if box.has(spot) and strip.surrounds(spot) { box.intrudes_on(strip) }
@@ -192,6 +184,7 @@ pub proof fn every_side_rests_on_something(scene: Scene, room: Rect, side: Side)
     any obstacle in scene.obstacles { obstacle.crowds(strip_along(room, side), scene.thickness) }
   }
 
+  // The box that stops the side intrudes on the strip, so its obstacle crowds the strip.
   if scene.rooms() returns rooms and rooms.has(room) and room.edge(side) != scene.frame.edge(side) {
     strip = strip_along(room, side)
     prove any box in scene.boxes() { box.intrudes_on(strip) }
@@ -230,7 +223,6 @@ pub proof fn free_space_is_in_a_room(scene: Scene, rect: Rect) {
     any room in rooms { room.contains(rect) }
   }
 
-  stand_ins_are_faithful(scene, rect)
   if scene.rooms() returns rooms and scene.boxes() returns boxes {
     prove rooms.has(grown_to_a_room(rect, scene.frame, boxes))
   }
@@ -241,7 +233,6 @@ pub proof fn nothing_beats_the_largest(scene: Scene, rect: Rect) {
 
   claim if scene.largest() returns pick { pick is some(found) and rect.area() <= found.room.area() }
 
-  stand_ins_are_faithful(scene, rect)
   if scene.largest() returns _ and scene.boxes() returns boxes {
     prove rect.area() <= grown_to_a_room(rect, scene.frame, boxes).area()
   }
@@ -259,7 +250,6 @@ pub proof fn nothing_beats_the_shaped(
     pick is some(found) and holds_as_much(found.room, rect, width, height)
   }
 
-  stand_ins_are_faithful(scene, rect)
   if scene.largest_shaped(width, height) returns _ and scene.boxes() returns boxes {
     prove holds_as_much(grown_to_a_room(rect, scene.frame, boxes), rect, width, height)
   }
@@ -316,9 +306,6 @@ proof fn has_same_rooms(a: Scene, b: Scene) {
 
   a.shares_its_boxes(b)
   b.shares_its_boxes(a)
-  if a.boxes() returns x and b.boxes() returns y {
-    prove every box: Rect { x.has(box) == y.has(box) }
-  }
 }
 
 pub proof fn order_never_changes_the_list(a: Scene, b: Scene) {

@@ -119,18 +119,13 @@ proof fn passes_over(rect: Rect, box: Rect, upper: Point, lower: Point, margin: 
   prove near * rise < bottom * run
   prove top * run < far * rise
   (step, steps) = (2 * max(near * rise, top * run) + 1, 2 * rise * run)
-  prove 2 * near * rise < step < 2 * far * rise
-  prove 2 * top * run < step < 2 * bottom * run
   prove near * steps < run * step < far * steps
   prove top * steps < rise * step < bottom * steps
-  prove 0 <= step <= steps
   along_lies_on(upper, lower, step, steps)
   spot = along(upper, lower, step, steps)
   prove rect.left * steps < spot.x < rect.right * steps
-  prove box.top * steps < spot.y < box.bottom * steps
   prove (rect.top - margin) * steps <= box.top * steps
   prove box.bottom * steps <= (rect.bottom + margin) * steps
-  prove rect.nearly_surrounds(spot, margin)
 }
 
 proof fn level_bounds_hug(a: Point, b: Point, margin: Int) {

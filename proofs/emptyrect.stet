@@ -24,6 +24,7 @@ internal proof fn Scene.shares_its_boxes(self, other: Scene) {
   prove every obstacle in @obstacles {
     obstacle.cover(@frame, @thickness) == obstacle.reversed().cover(@frame, @thickness)
   } by {
+    // Only a segment has a direction.
     if obstacle is :segment(a, b) { chain.cover_ignores_direction(a, b, @frame, @thickness) }
   }
 }

@@ -63,22 +63,46 @@ they were up to twice as long.
 | 1,000,000 scattered points, a billion a side | 27,782,310 | 20 s |
 
 ## What's proved
-- A room stays in the frame, and no part of any point, box or segment is in its interior.
-- Each side of a room rests on the frame or on one of the scene's `boxes()`, so no larger empty
-  rectangle contains it. The list has every such rectangle exactly once, in the order above.
-- No room has more area than `largest`'s, or holds a bigger box of the shape than
-  `largest_shaped`'s. `nearest`'s box has the size that you asked for, and comes as near to the
-  anchor as any room that could hold it. Each box is inside its room, and a pick is none only if no
-  room will do.
-- Reordering the obstacles never changes the list, or the room and the box that are picked.
-- The obstacles named for a side are exactly those that have a box against it. If the side isn't on
-  the frame, there's at least one.
-- Each call ends, no sum overflows and no index is out of range.
+These are about your points, boxes and segments themselves, for every scene. A rectangle is *well
+clear* if it has some area, is in the frame, has no point or box in its interior, and would have no
+segment there if each side moved out by one less than the thickness. At a thickness of 1, or with no
+segments, that just means empty.
 
-These are only tested, against a plain model that tries every rectangle and uses no chains:
-- That a chain hugs its segment: exactly at a thickness of 1, and otherwise to within the thickness.
-- Which of equally good rooms wins, the size of a shaped box, and how boxes are centered.
-- That it doesn't matter which end of a segment comes first.
+- **Nothing is covered.** A room that's listed or picked stays in the frame, and no part of any
+  obstacle is in its interior.
+- **Each side rests on something.** It's on the frame, a point or a box, or a segment passes less
+  than the thickness from it, both across and down.
+- **Nothing is missed.** Every rectangle that's well clear is inside a room. The list has each
+  maximal rectangle that avoids the scene's `boxes()` exactly once, in the order above. At a
+  thickness of 1, or with no segments, those are exactly the maximal rectangles that avoid your
+  obstacles.
+- **Each pick is the best.** No room, and no rectangle that's well clear, has more area than
+  `largest`'s room, holds a bigger box of the shape than `largest_shaped`'s room, or holds your box
+  and comes nearer to the anchor than `nearest`'s box. A pick is none only if none of them will do.
+  Ties between rooms are broken as above.
+- **Each box is where it belongs,** inside its room. `nearest`'s has the size that you asked for,
+  and no place in that room is better centered on the anchor. A shaped box is the biggest that the
+  room holds, rounded down, and is centered in the room to within a unit.
+- **Order doesn't matter.** Reordering the obstacles, repeating one or swapping a segment's ends
+  never changes the list, or the room and the box that are picked.
+- **The stops are right.** A side that isn't on the frame names, in increasing order, exactly the
+  obstacles that have one of the `boxes()` against it, and there's at least one. They include all
+  that it would run into if it moved out by 1. Any other is a segment that's within the thickness.
+- **Chains are thin and short.** No box of a chain is thicker than the thickness. By default that's
+  1 in a frame of up to 4096 a side, and no chain has more than 4096 boxes in any frame.
+- **Each call in the table ends, and doesn't panic,** so no sum overflows and no index is out of
+  range.
 
-The running times are only measured. One rule is checked at run time and would panic if it broke:
-that the sweep's tree has a division at each box's sides.
+### Where the proofs stop
+- They're about calls that return, and a call can still run out of memory. Nor is it proved that the
+  sweep's tree fits the stack, though it's a balanced one that's never more than 64 deep.
+- Above a thickness of 1, a rectangle that's empty but not well clear may be missed, so a pick may
+  be none although your box would just fit beside a segment.
+- They use the code's own definitions of a few terms, such as a rectangle's width, area and edges,
+  and squared distance. Those are only tested. They also rely on the claims of Stet's standard
+  library.
+
+The tests compare small scenes with a plain model that tries every rectangle and uses no chains. For
+thicker chains, including a large frame's default, they measure the answers against the segments.
+Times and memory are only measured, and the demo is only tested. What's checked at run time is your
+input: that numbers are in range, and that a `Rect`'s sides aren't swapped.

@@ -75,8 +75,9 @@ pub fn Stops.on(self, side: Side) -> Stop {
 // The room that was picked, and the box inside it where what was asked for goes.
 pub data Placement { room: Rect, box: Rect, stops: Stops }
 
-// Each segment is covered by boxes that are at most `thickness` thick, so a room may stop that far
-// short of it. By default that's the frame's longer side divided by 4096, rounded up.
+// Each segment is covered by boxes that are at most `thickness` thick, so space that's less than
+// that far from it may go unused. By default it's the frame's longer side divided by 4096, rounded
+// up.
 pub fn Scene.new(
   frame: Rect,
   take obstacles: List<Obstacle>,

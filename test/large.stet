@@ -59,7 +59,7 @@ fn line_chart(n: Int) -> Scene {
 
 // Parallel diagonals across the whole frame, whose chains have the default thickness.
 fn stripes(n: Int) -> Scene {
-  gap = huge.right / (n + 1)
+  gap = huge.right / (20 * (n + 1))  // Far apart, they would leave millions of rooms.
   Scene(
     huge,
     List.filled_by(

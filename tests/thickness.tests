@@ -114,3 +114,11 @@ test "by default the picks in a large frame are snug against its segments" (seed
     expect_snug(scene, found.room, (side + 4095) / 4096)
   }
 }
+
+test "by default a line across a long, low frame leaves room beside it" {
+  week = 7 * 24 * 60 * 60
+  wide = Scene(Rect(0, 0, week, 100), [:segment(Point(0, 100), Point(week, 0))])
+  expect wide.largest()?.room == Rect(0, 0, week / 2, 50)
+  tall = Scene(Rect(0, 0, 100, week), [:segment(Point(100, 0), Point(0, week))])
+  expect tall.largest()?.room == Rect(0, 0, 50, week / 2)
+}

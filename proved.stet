@@ -283,6 +283,29 @@ pub proof fn the_default_is_exact_or_short(frame: Rect, obstacles: List<Obstacle
   claim if obstacles.size == 1 and scene.boxes() returns boxes { boxes.size <= 4096 }
 }
 
+// Whether a spot is nearer to a rectangle than a 4096th of the frame's width across, and a 4096th
+// of its height down, or is in its interior.
+spec fn is_close(spot: Spot, rect: Rect, frame: Rect) -> Bool {
+  (across, down) = (frame.width() / 4096, frame.height() / 4096)
+  (rect.left - across) * spot.scale < spot.x < (rect.right + across) * spot.scale
+    and (rect.top - down) * spot.scale < spot.y < (rect.bottom + down) * spot.scale
+}
+
+// Whatever the frame's proportions, the default only loses space that's a tiny part of its width
+// and of its height from an obstacle.
+pub proof fn the_default_loses_little(frame: Rect, obstacles: List<Obstacle>, rect: Rect) {
+  require rect.has_area(), frame.contains(rect)
+  require every obstacle in obstacles {
+    every spot: Spot { not (obstacle.has(spot) and is_close(spot, rect, frame)) }
+  }
+
+  claim if Scene(frame, obstacles).rooms() returns rooms {
+    any room in rooms { room.contains(rect) }
+  }
+
+  free_space_is_in_a_room(Scene(frame, obstacles), rect)
+}
+
 // Whether two scenes differ at most in the order of their obstacles, in how often one is repeated,
 // and in which end of a segment comes first.
 spec fn is_reordering(a: Scene, b: Scene) -> Bool { a.is_part_of(b) and b.is_part_of(a) }

@@ -5,7 +5,8 @@ SPEC.md leaves these open. Each says what the package does today.
 - **Nearest to what?** To a point that the caller gives, by the straight line to the closest part of
   the rectangle. It isn't measured from center to center.
 - **How small is a segment's box?** The caller may say how thick the boxes are. Otherwise they're as
-  thin as can be in a frame of up to 4096 units a side, and grow in proportion in a larger one.
+  thin as can be in a frame of up to 4096 units a side, and grow in proportion in a larger one,
+  across with its width and down with its height. A thickness that's given applies both ways.
   In the rules below, a thicker chain counts as its segment, so a side may rest on the chain, less
   than the thickness from the segment, and a rectangle that close to a segment may be missed.
 - **How large is a coordinate?** At most a billion either way, so that every area and squared

@@ -47,6 +47,9 @@ further left, and then the wider.
   space within 7 of a segment may then go unused. Along a segment that's nearly level or upright,
   that can shorten a room by much more than 7. A chain has a box for each `thickness` of the
   segment's shorter extent, so a small thickness in a huge frame takes a lot of memory.
+- **In a larger frame,** the default thickness is a 4096th of the width across and a 4096th of the
+  height down, rounded up, as if the frame were drawn on a screen of that size. `scene.grain()` has
+  the two numbers. `scene.thickness` is what you passed, or none.
 
 ## Speed
 Each call sweeps the scene afresh. With n boxes and k rooms it takes O((n + k) log n) time, and only
@@ -90,6 +93,8 @@ segments, that just means empty.
   that it would run into if it moved out by 1. Any other is a segment that's within the thickness.
 - **Chains are thin and short.** No box of a chain is thicker than the thickness. By default that's
   1 in a frame of up to 4096 a side, and no chain has more than 4096 boxes in any frame.
+- **The default loses little,** whatever the frame's proportions. A rectangle in the frame is inside
+  a room if it keeps a 4096th of the frame's width across, and of its height down, from everything.
 - **Each call in the table ends, and doesn't panic,** so no sum overflows and no index is out of
   range.
 

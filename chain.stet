@@ -1,6 +1,6 @@
 // Covers a segment with a chain of small boxes.
 //
-// The segment is cut into bands across its shorter extent, which makes the fewest boxes, and each
+// The segment is cut into rows or into columns, whichever makes fewer boxes, and each
 // piece is replaced by its bounds, rounded outward. With bands 1 thick, nothing is lost: a
 // rectangle on the grid that meets one of the boxes also meets the segment.
 
@@ -11,15 +11,24 @@ part proofs/chain
 // How thick each box of a chain may be.
 pub type Thickness = Int where 1 <= it <= 2 * max_coordinate
 
+// How wide the columns are that a segment may be cut into, and how tall the rows are.
+pub data Grain { across: Thickness, down: Thickness }
+
 // The default thickness gives no segment more boxes than this, however large the frame is.
 const default_max_boxes = 4096
 
-pub fn default_thickness(frame: Rect) -> Thickness {
-  // It's the thinnest that 4096 boxes can span the frame with.
-  spec longer = max(frame.width(), frame.height())
-  claim longer <= 4096 * result and (result == 1 or longer > 4096 * (result - 1))
+// Each direction has its own, since a small part of a frame's width may be all of its height.
+pub fn default_grain(frame: Rect) -> Grain {
+  Grain { across: default_thickness(frame.width()), down: default_thickness(frame.height()) }
+}
 
-  max(max(frame.width(), frame.height()).ceil_div(default_max_boxes), 1)
+fn default_thickness(extent: Int) -> Thickness {
+  require 0 <= extent <= 2 * max_coordinate
+
+  // It's the thinnest that 4096 boxes can span the extent with.
+  claim extent <= 4096 * result and (result == 1 or extent > 4096 * (result - 1))
+
+  max(extent.ceil_div(default_max_boxes), 1)
 }
 
 // Whether all of the segment that's strictly inside the frame is in one box or another.
@@ -31,12 +40,14 @@ pub spec fn covers(boxes: [Rect], a: Point, b: Point, frame: Rect) -> Bool {
   }
 }
 
-// Whether a box only intrudes on rectangles that the segment enters, or would enter if each of
-// their sides moved out by `margin`.
-pub spec fn hugs(box: Rect, a: Point, b: Point, margin: Int) -> Bool {
+// Whether a box only intrudes on rectangles that the segment enters, or would enter if their
+// sides moved out by `across` and by `down`.
+pub spec fn hugs(box: Rect, a: Point, b: Point, across: Int, down: Int) -> Bool {
   every rect: Rect {
     if rect.has_area() and box.intrudes_on(rect) {
-      any spot: Spot { lies_on(spot, a, b) and rect.nearly_surrounds(spot, margin) }
+      any spot: Spot {
+        lies_on(spot, a, b) and rect.nearly_surrounds(spot, across, down)
+      }
     }
   }
 }
@@ -47,35 +58,39 @@ pub spec fn is_short(boxes: [Rect], extent: Int, thickness: Int) -> Bool {
 }
 
 // Boxes that cover the part of the segment that's in the frame. They're the same from either end.
-pub fn cover(a: Point, b: Point, frame: Rect, thickness: Thickness) -> List<Rect> {
+pub fn cover(a: Point, b: Point, frame: Rect, grain: Grain) -> List<Rect> {
   claim covers(result, a, b, frame)
-  claim every box in result { hugs(box, a, b, thickness - 1) }
-  claim every box in result { min(box.width(), box.height()) <= thickness }
-  claim is_short(result, max(frame.width(), frame.height()), thickness)
+  claim every box in result {
+    hugs(box, a, b, 0, grain.down - 1) or hugs(box, a, b, grain.across - 1, 0)
+  }
 
-  if (b.y - a.y).abs() <= (b.x - a.x).abs() { return rows(a, b, frame, thickness) }
-  columns = rows(a.transposed(), b.transposed(), frame.transposed(), thickness)
+  claim every box in result { box.width() <= grain.across or box.height() <= grain.down }
+  claim is_short(result, frame.width(), grain.across)
+    or is_short(result, frame.height(), grain.down)
+
+  bounds = Rect.between(a, b)
+  has_fewer_rows = bounds.height() * grain.across <= bounds.width() * grain.down
+  if has_fewer_rows { return rows(a, b, frame, grain.down) }
+  columns = rows(a.transposed(), b.transposed(), frame.transposed(), grain.across)
   boxes = columns.map(box => box.transposed())
   proof covers_transposed(columns, boxes, a, b, frame)
-  prove every box in columns { hugs(box.transposed(), a, b, thickness - 1) } by {
-    hugs_transposed(box, a, b, thickness - 1)
+  prove every box in columns { hugs(box.transposed(), a, b, grain.across - 1, 0) } by {
+    hugs_transposed(box, a, b, grain.across - 1)
   }
 
   boxes
 }
 
-pub proof fn cover_ignores_direction(a: Point, b: Point, frame: Rect, thickness: Thickness) {
-  claim if cover(a, b, frame, thickness) returns x and cover(b, a, frame, thickness) returns y {
-    x == y
-  }
+pub proof fn cover_ignores_direction(a: Point, b: Point, frame: Rect, grain: Grain) {
+  claim if cover(a, b, frame, grain) returns x and cover(b, a, frame, grain) returns y { x == y }
 }
 
 // Cuts the segment into horizontal bands, and leaves out those above or below the frame.
 fn rows(a: Point, b: Point, frame: Rect, thickness: Thickness) -> List<Rect> {
-  proved require (b.y - a.y).abs() <= (b.x - a.x).abs()
+  proved require a.y == b.y or a.x != b.x
 
   claim covers(result, a, b, frame)
-  claim every box in result { hugs(box, a, b, thickness - 1) }
+  claim every box in result { hugs(box, a, b, 0, thickness - 1) }
   claim every box in result { box.height() <= thickness }
   claim is_short(result, frame.height(), thickness)
 
@@ -93,7 +108,7 @@ fn bands(upper: Point, lower: Point, frame: Rect, thickness: Thickness) -> List<
 
   claim covers(result, upper, lower, frame)
   claim every box in result {
-    hugs(box, upper, lower, thickness - 1) and box.height() <= thickness
+    hugs(box, upper, lower, 0, thickness - 1) and box.height() <= thickness
   }
 
   claim is_short(result, frame.height(), thickness)

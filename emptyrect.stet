@@ -20,6 +20,7 @@ part proofs/emptyrect
 pub const max_coordinate = geometry.max_coordinate
 
 pub type Coordinate = geometry.Coordinate
+pub type Grain = chain.Grain
 pub type Point = geometry.Point
 pub type Proportion = goal.Proportion
 pub type Rect = geometry.Rect
@@ -45,16 +46,16 @@ pub spec fn Obstacle.enters(self, rect: Rect) -> Bool {
   any spot: Spot { @has(spot) and rect.surrounds(spot) }
 }
 
-// The same, except that for a segment each side first moves out by one less than the thickness.
-pub spec fn Obstacle.crowds(self, rect: Rect, thickness: Thickness) -> Bool {
-  margin = if self is :segment(_, _) { thickness - 1 } else { 0 }
-  any spot: Spot { @has(spot) and rect.nearly_surrounds(spot, margin) }
+// The same, except that for a segment each side first moves out by one less than the grain.
+pub spec fn Obstacle.crowds(self, rect: Rect, grain: Grain) -> Bool {
+  (across, down) = if self is :segment(_, _) { (grain.across - 1, grain.down - 1) } else { (0, 0) }
+  any spot: Spot { @has(spot) and rect.nearly_surrounds(spot, across, down) }
 }
 
 pub type Scene {
   pub readonly frame: Rect,
   pub readonly obstacles: List<Obstacle>,
-  pub readonly thickness: Thickness,
+  pub readonly thickness: Thickness?,  // This is none for the default.
 }
 
 // What one side of a room rests on. Obstacles are given by their positions in the scene's list, in
@@ -76,17 +77,25 @@ pub fn Stops.on(self, side: Side) -> Stop {
 pub data Placement { room: Rect, box: Rect, stops: Stops }
 
 // Each segment is covered by boxes that are at most `thickness` thick, so space that's less than
-// that far from it may go unused. By default it's the frame's longer side divided by 4096, rounded
-// up.
+// that far from it may go unused. For the default, see `grain`.
 pub fn Scene.new(
   frame: Rect,
   take obstacles: List<Obstacle>,
   thickness: Thickness? = none,
 ) -> Scene {
   claim result.frame == frame and result.obstacles == old obstacles
-  claim result.thickness == (thickness else chain.default_thickness(frame))
+  claim result.thickness == thickness
 
-  Scene { frame, obstacles, thickness: thickness else chain.default_thickness(frame) }
+  Scene { frame, obstacles, thickness }
+}
+
+// The thickness in each direction. Unless the caller gave one, it's the frame's width and its
+// height, each divided by 4096 and rounded up.
+pub fn Scene.grain(self) -> Grain {
+  claim if @thickness is some(given) { result.across == given and result.down == given }
+
+  given = @thickness else return chain.default_grain(@frame)
+  Grain { across: given, down: given }
 }
 
 // Every room, in order of their bottoms, then their left sides, and then the shortest first.
@@ -206,7 +215,7 @@ fn Scene.stop(self, room: Rect, side: Side) -> Stop {
 
   claim if result is :obstacles(indexes) {
     (every index in indexes { index < @obstacles.size }) and every index, obstacle in @obstacles {
-      indexes.has(index) == any box in obstacle.cover(@frame, @thickness) { box.stops(room, side) }
+      indexes.has(index) == any box in obstacle.cover(@frame, @grain()) { box.stops(room, side) }
     }
   }
 
@@ -214,7 +223,7 @@ fn Scene.stop(self, room: Rect, side: Side) -> Stop {
 
   var stopping = List<Size>()
   for index, obstacle in @obstacles {
-    boxes = obstacle.cover(@frame, @thickness)
+    boxes = obstacle.cover(@frame, @grain())
     if boxes.any(box => box.stops(room, side)) { stopping.push(index) }
   }
 
@@ -227,13 +236,13 @@ pub fn Scene.boxes(self) -> List<Rect> {
   claim terminates
   claim never panics
   claim every box: Rect {
-    result.has(box) == any obstacle in @obstacles { obstacle.cover(@frame, @thickness).has(box) }
+    result.has(box) == any obstacle in @obstacles { obstacle.cover(@frame, @grain()).has(box) }
   }
 
-  @obstacles.flat_map(obstacle => obstacle.cover(@frame, @thickness))
+  @obstacles.flat_map(obstacle => obstacle.cover(@frame, @grain()))
 }
 
-fn Obstacle.cover(self, frame: Rect, thickness: Thickness) -> List<Rect> {
+fn Obstacle.cover(self, frame: Rect, grain: Grain) -> List<Rect> {
   claim if self is :point(point) { result == [Rect(point.x, point.y, point.x, point.y)] }
   claim if self is :box(box) { result == [box] }
   claim every spot: Spot {
@@ -244,26 +253,27 @@ fn Obstacle.cover(self, frame: Rect, thickness: Thickness) -> List<Rect> {
 
   claim every box in result {
     every rect: Rect {
-      if rect.has_area() and box.intrudes_on(rect) { @crowds(rect, thickness) }
+      if rect.has_area() and box.intrudes_on(rect) { @crowds(rect, grain) }
     }
   }
 
   claim if self is :segment(_, _) {
-    every box in result { min(box.width(), box.height()) <= thickness }
+    every box in result { box.width() <= grain.across or box.height() <= grain.down }
   }
 
-  claim chain.is_short(result, max(frame.width(), frame.height()), thickness)
+  claim chain.is_short(result, frame.width(), grain.across)
+    or chain.is_short(result, frame.height(), grain.down)
 
   // A point or a box is its own stand-in, so where that intrudes, a spot of it does.
   prove every box: Rect, rect: Rect {
     if rect.has_area() and box.intrudes_on(rect) and @has(box.spot_in(rect)) {
-      @crowds(rect, thickness)
+      @crowds(rect, grain)
     }
   }
 
   match self {
     :point(point) => [Rect.between(point, point)]
     :box(box) => [box]
-    :segment(a, b) => chain.cover(a, b, frame, thickness)
+    :segment(a, b) => chain.cover(a, b, frame, grain)
   }
 }

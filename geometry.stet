@@ -134,11 +134,12 @@ pub spec fn Rect.surrounds(self, spot: Spot) -> Bool {
     and @top * spot.scale < spot.y < @bottom * spot.scale
 }
 
-// Whether a spot would be in this rectangle's interior if each side moved out by `margin`.
-pub spec fn Rect.nearly_surrounds(self, spot: Spot, margin: Int) -> Bool {
+// Whether a spot would be in this rectangle's interior if its left and right moved out by `across`,
+// and its top and bottom by `down`.
+pub spec fn Rect.nearly_surrounds(self, spot: Spot, across: Int, down: Int) -> Bool {
   spot.scale > 0
-    and (@left - margin) * spot.scale < spot.x < (@right + margin) * spot.scale
-    and (@top - margin) * spot.scale < spot.y < (@bottom + margin) * spot.scale
+    and (@left - across) * spot.scale < spot.x < (@right + across) * spot.scale
+    and (@top - down) * spot.scale < spot.y < (@bottom + down) * spot.scale
 }
 
 // A spot of this box that's in the interior of `room`, if it intrudes there.

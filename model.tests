@@ -20,13 +20,13 @@ pub fn grown(r: Sides) -> List<Sides> {
   ]
 }
 
-// The rectangle with all of its sides moved out by `margin`.
-pub fn padded(r: Sides, margin: Int) -> Sides {
+// The rectangle with its left and right moved out by `across`, and its top and bottom by `down`.
+pub fn padded(r: Sides, across: Int, down: Int) -> Sides {
   Sides {
-    left: r.left - margin,
-    top: r.top - margin,
-    right: r.right + margin,
-    bottom: r.bottom + margin,
+    left: r.left - across,
+    top: r.top - down,
+    right: r.right + across,
+    bottom: r.bottom + down,
   }
 }
 

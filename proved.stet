@@ -1,7 +1,7 @@
 // The package's promises that compare calls, or that say what a room is in other words. This file
 // is only here for its proofs, and the package's users can't import it.
 
-import ./emptyrect { Obstacle, Placement, Point, Proportion, Rect, Scene, Side, Spot }
+import ./emptyrect { Grain, Obstacle, Placement, Point, Proportion, Rect, Scene, Side, Spot }
 import ./geometry { is_empty, is_room, max_coordinate, rests }
 import ./goal { Goal, Label, Shape, comes_as_near, holds_as_much }
 import ./sweep { is_in_order }
@@ -66,16 +66,17 @@ spec fn is_clear(rect: Rect, scene: Scene) -> Bool {
     and every obstacle in scene.obstacles { not obstacle.enters(rect) }
 }
 
-// The same, and it keeps one less than the scene's thickness away from each segment.
+// The same, and it keeps one less than the scene's grain away from each segment.
 spec fn is_well_clear(rect: Rect, scene: Scene) -> Bool {
   rect.has_area()
     and scene.frame.contains(rect)
-    and every obstacle in scene.obstacles { not obstacle.crowds(rect, scene.thickness) }
+    and every obstacle in scene.obstacles { not obstacle.crowds(rect, scene.grain()) }
 }
 
 // Whether the stand-ins lose nothing.
 spec fn is_exact(scene: Scene) -> Bool {
-  scene.thickness == 1 or every obstacle in scene.obstacles { obstacle is not :segment(_, _) }
+  scene.grain() == Grain { across: 1, down: 1 }
+    or every obstacle in scene.obstacles { obstacle is not :segment(_, _) }
 }
 
 // Being empty of the stand-ins lies between being clear and being well clear.
@@ -158,7 +159,7 @@ pub proof fn stops_are_at_their_side(scene: Scene, room: Rect, side: Side, index
     spec obstacle = scene.obstacles[index]
     spec strip = strip_along(room, side)
     (if obstacle.enters(strip) { indexes.has(index) })
-      and (if indexes.has(index) { obstacle.crowds(strip, scene.thickness) })
+      and (if indexes.has(index) { obstacle.crowds(strip, scene.grain()) })
   }
 
   if scene.rooms() returns rooms and rooms.has(room) and room.edge(side) != scene.frame.edge(side) {
@@ -181,7 +182,7 @@ pub proof fn every_side_rests_on_something(scene: Scene, room: Rect, side: Side)
   claim if scene.rooms() returns rooms
       and rooms.has(room)
       and room.edge(side) != scene.frame.edge(side) {
-    any obstacle in scene.obstacles { obstacle.crowds(strip_along(room, side), scene.thickness) }
+    any obstacle in scene.obstacles { obstacle.crowds(strip_along(room, side), scene.grain()) }
   }
 
   // The box that stops the side intrudes on the strip, so its obstacle crowds the strip.

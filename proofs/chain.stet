@@ -75,12 +75,12 @@ proof fn tight_box_hugs(box: Rect, upper: Point, lower: Point, margin: Int) {
   require upper.x != lower.x, upper.y <= box.top < box.bottom <= lower.y
   require is_tight(box, upper, lower), box.height() - 1 <= margin
 
-  claim hugs(box, upper, lower, margin)
+  claim hugs(box, upper, lower, 0, margin)
 
   prove every rect: Rect {
     if rect.has_area() and box.intrudes_on(rect) {
       any spot: Spot {
-        lies_on(spot, upper, lower) and rect.nearly_surrounds(spot, margin)
+        lies_on(spot, upper, lower) and rect.nearly_surrounds(spot, 0, margin)
       }
     }
   } by {
@@ -95,7 +95,7 @@ proof fn passes_over(rect: Rect, box: Rect, upper: Point, lower: Point, margin: 
   require rect.has_area(), box.intrudes_on(rect)
 
   claim any spot: Spot {
-    lies_on(spot, upper, lower) and rect.nearly_surrounds(spot, margin)
+    lies_on(spot, upper, lower) and rect.nearly_surrounds(spot, 0, margin)
   }
 
   // With rise * run steps, the segment is on a step wherever it crosses a line of the grid. The
@@ -131,37 +131,43 @@ proof fn passes_over(rect: Rect, box: Rect, upper: Point, lower: Point, margin: 
 proof fn level_bounds_hug(a: Point, b: Point, margin: Int) {
   require a.y == b.y, margin >= 0
 
-  claim hugs(Rect.between(a, b), a, b, margin)
+  claim hugs(Rect.between(a, b), a, b, 0, margin)
 
   box = Rect.between(a, b)
   prove every rect: Rect {
     if rect.has_area() and box.intrudes_on(rect) {
-      any spot: Spot { lies_on(spot, a, b) and rect.nearly_surrounds(spot, margin) }
+      any spot: Spot {
+        lies_on(spot, a, b) and rect.nearly_surrounds(spot, 0, margin)
+      }
     }
   } by {
-    prove lies_on(box.spot_in(rect), a, b) and rect.nearly_surrounds(box.spot_in(rect), margin)
+    prove lies_on(box.spot_in(rect), a, b) and rect.nearly_surrounds(box.spot_in(rect), 0, margin)
   }
 }
 
 proof fn hugs_transposed(box: Rect, a: Point, b: Point, margin: Int) {
-  require hugs(box, a.transposed(), b.transposed(), margin)
+  require hugs(box, a.transposed(), b.transposed(), 0, margin)
 
-  claim hugs(box.transposed(), a, b, margin)
+  claim hugs(box.transposed(), a, b, margin, 0)
 
   prove every rect: Rect {
     if rect.has_area() and box.transposed().intrudes_on(rect) {
-      any spot: Spot { lies_on(spot, a, b) and rect.nearly_surrounds(spot, margin) }
+      any spot: Spot {
+        lies_on(spot, a, b) and rect.nearly_surrounds(spot, margin, 0)
+      }
     }
   } by {
     prove box.intrudes_on(rect.transposed())
     prove every found: Spot {
       if lies_on(found, a.transposed(), b.transposed())
-          and rect.transposed().nearly_surrounds(found, margin) {
-        any spot: Spot { lies_on(spot, a, b) and rect.nearly_surrounds(spot, margin) }
+          and rect.transposed().nearly_surrounds(found, 0, margin) {
+        any spot: Spot {
+          lies_on(spot, a, b) and rect.nearly_surrounds(spot, margin, 0)
+        }
       }
     } by {
       mirrored = Spot { x: found.y, y: found.x, scale: found.scale }
-      prove lies_on(mirrored, a, b) and rect.nearly_surrounds(mirrored, margin)
+      prove lies_on(mirrored, a, b) and rect.nearly_surrounds(mirrored, margin, 0)
     }
   }
 }

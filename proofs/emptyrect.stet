@@ -22,9 +22,9 @@ internal proof fn Scene.shares_its_boxes(self, other: Scene) {
   }
 
   prove every obstacle in @obstacles {
-    obstacle.cover(@frame, @thickness) == obstacle.reversed().cover(@frame, @thickness)
+    obstacle.cover(@frame, @grain()) == obstacle.reversed().cover(@frame, @grain())
   } by {
     // Only a segment has a direction.
-    if obstacle is :segment(a, b) { chain.cover_ignores_direction(a, b, @frame, @thickness) }
+    if obstacle is :segment(a, b) { chain.cover_ignores_direction(a, b, @frame, @grain()) }
   }
 }

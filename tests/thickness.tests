@@ -1,7 +1,7 @@
 // Scenes whose chains are more than 1 thick. Their rooms aren't the model's, so these tests measure
 // how far each answer is from the segments themselves.
 
-import emptyrect { Obstacle, Point, Rect, Scene, Side }
+import emptyrect { Grain, Obstacle, Point, Rect, Scene, Side }
 import random
 import ../model { Sides }
 import ./scenes { avoids, random_scene, shuffled }
@@ -13,8 +13,9 @@ fn thick_scenes(seed: u64) -> List<Scene> {
 }
 
 // Whether a rectangle stays far enough from an obstacle that the obstacle mustn't block it.
-fn is_well_clear(r: Sides, obstacle: Obstacle, thickness: Int) -> Bool {
-  avoids(if obstacle is :segment(_, _) { model.padded(r, thickness - 1) } else { r }, obstacle)
+fn is_well_clear(r: Sides, obstacle: Obstacle, grain: Grain) -> Bool {
+  padded = model.padded(r, grain.across - 1, grain.down - 1)
+  avoids(if obstacle is :segment(_, _) { padded } else { r }, obstacle)
 }
 
 // What's less than one unit from a side, on either hand.
@@ -28,7 +29,7 @@ fn strip_along(r: Sides, side: Side) -> Sides {
 }
 
 // The room is empty, and each side names all that it would run into, and nothing that's far off.
-fn expect_snug(scene: Scene, room: Rect, thickness: Int) {
+fn expect_snug(scene: Scene, room: Rect, grain: Grain) {
   r = model.sides_of(room)
   expect model.is_in_frame(r, scene.frame) and scene.obstacles.all(obstacle => avoids(r, obstacle))
 
@@ -40,14 +41,14 @@ fn expect_snug(scene: Scene, room: Rect, thickness: Int) {
     expect named.size > 0
     for index, obstacle in scene.obstacles {
       if not avoids(grown, obstacle) { expect named.has(index) }
-      if is_well_clear(strip_along(r, side), obstacle, thickness) { expect not named.has(index) }
+      if is_well_clear(strip_along(r, side), obstacle, grain) { expect not named.has(index) }
     }
   }
 }
 
 test "each side of a room is within the thickness of its stops" (seed: u64) {
   for scene in thick_scenes(seed) {
-    for room in scene.rooms() { expect_snug(scene, room, scene.thickness) }
+    for room in scene.rooms() { expect_snug(scene, room, scene.grain()) }
   }
 }
 
@@ -56,7 +57,7 @@ test "a rectangle that keeps its distance is in some room" (seed: u64) {
     rooms = scene.rooms()
     for rect in model.rectangles_in(scene.frame) {
       r = model.sides_of(rect)
-      if scene.obstacles.all(obstacle => is_well_clear(r, obstacle, scene.thickness)) {
+      if scene.obstacles.all(obstacle => is_well_clear(r, obstacle, scene.grain())) {
         expect rooms.any(room => model.is_in_frame(r, room))
       }
     }
@@ -65,6 +66,11 @@ test "a rectangle that keeps its distance is in some room" (seed: u64) {
 
 test "order and direction don't change a thick scene's rooms" (seed: u64) {
   for scene in thick_scenes(seed) { expect shuffled(scene, seed).rooms() == scene.rooms() }
+}
+
+test "a scene that's given another's thickness has the same grain" {
+  scene = Scene(Rect(0, 0, 1_000_000, 100), [], each(none, 1, 8))
+  expect Scene(scene.frame, [], scene.thickness).grain() == scene.grain()
 }
 
 test "a chain's boxes are as thick as the caller asked" {
@@ -91,28 +97,37 @@ test "by default a diagonal has 4096 steps, however large the frame is" {
   thickness = each(1, 2, 3, 100, 244_140)
   side = 4096 * thickness
   scene = Scene(Rect(0, 0, side, side), [:segment(Point(0, 0), Point(side, side))])
-  expect scene.thickness == thickness and scene.boxes().size == 4096
+  expect scene.grain() == Grain { across: thickness, down: thickness }
+  expect scene.boxes().size == 4096
   expect scene.largest()?.room == Rect(side / 2, 0, side, side / 2)
 }
 
 test "by default the picks in a large frame are snug against its segments" (seed: u64) {
   var rng = random.new(seed)
-  side = 8193 + rng.below(10.pow(1 + rng.below(8)))
-  reach = side / 50
+  width = 8193 + rng.below(10.pow(1 + rng.below(8)))
+  height = if rng.below(2) == 0 { width } else { 200 + rng.below(10.pow(1 + rng.below(8))) }
+  (across, down) = (width / 50, height / 50)
   var obstacles = List<Obstacle>()
   for _ in 0..=rng.below(4) {
-    a = Point(rng.below(side), rng.below(side))
-    b = Point(a.x + rng.below(2 * reach) - reach, a.y + rng.below(2 * reach) - reach)
+    a = Point(rng.below(width), rng.below(height))
+    b = Point(a.x + rng.below(2 * across) - across, a.y + rng.below(2 * down) - down)
     obstacles.push(:segment(a, b))
   }
 
-  scene = Scene(Rect(0, 0, side, side), obstacles)
+  scene = Scene(Rect(0, 0, width, height), obstacles)
+  grain = Grain { across: (width + 4095) / 4096, down: (height + 4095) / 4096 }
   :segment(a, b) = obstacles[0] else panic("they're all segments")
   middle = Point((a.x + b.x) / 2, (a.y + b.y) / 2)
   for pick in [scene.largest(), scene.largest_shaped(5, 2), scene.nearest(middle, 9, 4)] {
     found = pick else panic("a few short segments leave room")
-    expect_snug(scene, found.room, (side + 4095) / 4096)
+    expect_snug(scene, found.room, grain)
   }
+}
+
+test "by default a dense series in a long frame has a box for each segment" {
+  zigzag = List.filled_by(100, i => Point(1000 * i, 4000 * (i % 2)))
+  segments = List.filled_by(99, i => Obstacle.segment(zigzag[i], zigzag[i + 1]))
+  expect Scene(Rect(0, 0, 86_400_000, 4000), segments).boxes().size == 99
 }
 
 test "by default a line across a long, low frame leaves room beside it" {

@@ -44,3 +44,12 @@ test "no room covers an obstacle, at any size" (within: Rect, obstacles: List<Ob
     expect obstacles.all(obstacle => avoids(model.sides_of(room), obstacle))
   }
 }
+
+test "a zoomed chart has no more boxes than its visible segments need" {
+  screen = Rect(0, 0, 1920, 1080)
+  zigzag = List.filled_by(101, i => Point(960 * (i - 50), 500 * (i % 2)))
+  segments = List.filled_by(100, i => Obstacle.segment(zigzag[i], zigzag[i + 1]))
+  (whole, visible) = (Scene(screen, segments), Scene(screen, segments[50..52]))
+  expect whole.rooms() == visible.rooms()
+  expect whole.boxes().size == 1000
+}

@@ -264,6 +264,9 @@ fn Obstacle.cover(self, frame: Rect, grain: Grain) -> List<Rect> {
   claim chain.is_short(result, frame.width(), grain.across)
     or chain.is_short(result, frame.height(), grain.down)
 
+  // What's out of the frame costs at most one box.
+  claim result.size <= 1 or every box in result { box.intrudes_on(frame) }
+
   // A point or a box is its own stand-in, so where that intrudes, a spot of it does.
   prove every box: Rect, rect: Rect {
     if rect.has_area() and box.intrudes_on(rect) and @has(box.spot_in(rect)) {

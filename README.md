@@ -46,7 +46,8 @@ further left, and then the wider.
   default for frames of up to 4096 a side. `Scene(frame, obstacles, thickness: 8)` is faster, but
   space within 7 of a segment may then go unused. Along a segment that's nearly level or upright,
   that can shorten a room by much more than 7. A chain has a box for each `thickness` of the
-  segment's shorter extent, so a small thickness in a huge frame takes a lot of memory.
+  shorter extent of the part that's in the frame, so a small thickness in a huge frame takes a lot
+  of memory.
 - **In a larger frame,** the default thickness is a 4096th of the width across and a 4096th of the
   height down, rounded up, as if the frame were drawn on a screen of that size. `scene.grain()` has
   the two numbers. `scene.thickness` is what you passed, or none.
@@ -92,7 +93,8 @@ segments, that just means empty.
   obstacles that have one of the `boxes()` against it, and there's at least one. They include all
   that it would run into if it moved out by 1. Any other is a segment that's within the thickness.
 - **Chains are thin and short.** No box of a chain is thicker than the thickness. By default that's
-  1 in a frame of up to 4096 a side, and no chain has more than 4096 boxes in any frame.
+  1 in a frame of up to 4096 a side, and no chain has more than 4096 boxes in any frame. No obstacle
+  has more than one box that misses the frame.
 - **The default loses little,** whatever the frame's proportions. A rectangle in the frame is inside
   a room if it keeps a 4096th of the frame's width across, and of its height down, from everything.
 - **Each call in the table ends, and doesn't panic,** so no sum overflows and no index is out of

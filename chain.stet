@@ -68,6 +68,8 @@ pub fn cover(a: Point, b: Point, frame: Rect, grain: Grain) -> List<Rect> {
   claim is_short(result, frame.width(), grain.across)
     or is_short(result, frame.height(), grain.down)
 
+  claim result.size <= 1 or every box in result { box.intrudes_on(frame) }
+
   bounds = Rect.between(a, b)
   has_fewer_rows = bounds.height() * grain.across <= bounds.width() * grain.down
   if has_fewer_rows { return rows(a, b, frame, grain.down) }
@@ -85,7 +87,7 @@ pub proof fn cover_ignores_direction(a: Point, b: Point, frame: Rect, grain: Gra
   claim if cover(a, b, frame, grain) returns x and cover(b, a, frame, grain) returns y { x == y }
 }
 
-// Cuts the segment into horizontal bands, and leaves out those above or below the frame.
+// Cuts the segment into horizontal bands, and leaves out those that miss the frame.
 fn rows(a: Point, b: Point, frame: Rect, thickness: Thickness) -> List<Rect> {
   proved require a.y == b.y or a.x != b.x
 
@@ -93,6 +95,7 @@ fn rows(a: Point, b: Point, frame: Rect, thickness: Thickness) -> List<Rect> {
   claim every box in result { hugs(box, a, b, 0, thickness - 1) }
   claim every box in result { box.height() <= thickness }
   claim is_short(result, frame.height(), thickness)
+  claim result.size <= 1 or every box in result { box.intrudes_on(frame) }
 
   if a.y == b.y {
     proof level_bounds_hug(a, b, thickness - 1)
@@ -112,8 +115,10 @@ fn bands(upper: Point, lower: Point, frame: Rect, thickness: Thickness) -> List<
   }
 
   claim is_short(result, frame.height(), thickness)
+  claim every box in result { box.intrudes_on(frame) }
 
-  (start, end) = (max(upper.y, frame.top), min(lower.y, frame.bottom))
+  part = part_between(upper, lower, frame.left, frame.right) else return []
+  (start, end) = (max(part.top, frame.top), min(part.bottom, frame.bottom))
   var boxes = List<Rect>(), top = start
   while top < end {
     invariant every spot: Spot {
@@ -129,11 +134,47 @@ fn bands(upper: Point, lower: Point, frame: Rect, thickness: Thickness) -> List<
     bottom = min(top + thickness, end)
     box = band(upper, lower, top, bottom)
     proof tight_box_hugs(box, upper, lower, thickness - 1)
+    proof band_meets_part(box, part, upper, lower)
     boxes.push(box)
     top = bottom
   }
 
   boxes
+}
+
+// The bounds of the part of a slanted segment that's between `left` and `right`, rounded outward,
+// or none if no length of it is.
+fn part_between(upper: Point, lower: Point, left: Int, right: Int) -> Rect? {
+  proved require upper.y < lower.y and upper.x != lower.x
+
+  claim every spot: Spot {
+    if lies_on(spot, upper, lower) and left * spot.scale < spot.x < right * spot.scale {
+      result is some(part) and part.has(spot)
+    }
+  }
+
+  claim if result is some(part) {
+    upper.y <= part.top < part.bottom <= lower.y and left <= part.left < part.right <= right
+  }
+
+  claim if result is some(part) { is_tight_down(part, upper, lower) }
+
+  (first, last) = if upper.x < lower.x { (upper, lower) } else { (lower, upper) }
+  (from, to) = (max(first.x, left), min(last.x, right))
+  if from >= to { return none }
+  mirrored = band(first.transposed(), last.transposed(), from, to)
+  prove every spot: Spot {
+    if lies_on(spot, upper, lower) and left * spot.scale < spot.x < right * spot.scale {
+      mirrored.transposed().has(spot)
+    }
+  } by {
+    turned = Spot { x: spot.y, y: spot.x, scale: spot.scale }
+    prove lies_on(turned, first.transposed(), last.transposed())
+    prove from * spot.scale <= spot.x <= to * spot.scale
+    prove mirrored.has(turned)
+  }
+
+  mirrored.transposed()
 }
 
 // The bounds of the part of a segment that's between `top` and `bottom`, rounded outward.
@@ -147,9 +188,17 @@ fn band(upper: Point, lower: Point, top: Int, bottom: Int) -> Rect {
   }
 
   claim result.top == top and result.bottom == bottom and is_tight(result, upper, lower)
+  claim spans(result, upper, lower) and Rect.between(upper, lower).contains(result)
 
   (entering, leaving) = (crossing(upper, lower, top), crossing(upper, lower, bottom))
   box = Rect(min(entering.left, leaving.left), top, max(entering.right, leaving.right), bottom)
+  prove spans(box, upper, lower) by {
+    mul_monotonic(box.left, entering.left, lower.y - upper.y)
+    mul_monotonic(box.left, leaving.left, lower.y - upper.y)
+    mul_monotonic(entering.right, box.right, lower.y - upper.y)
+    mul_monotonic(leaving.right, box.right, lower.y - upper.y)
+  }
+
   prove every spot: Spot {
     if lies_on(spot, upper, lower) and top * spot.scale <= spot.y <= bottom * spot.scale {
       box.has(spot)
@@ -167,6 +216,7 @@ fn crossing(upper: Point, lower: Point, y: Int) -> Rect {
 
   claim offset(result.left, y, upper, lower) <= 0 <= offset(result.right, y, upper, lower)
   claim offset(result.right - 1, y, upper, lower) < 0 < offset(result.left + 1, y, upper, lower)
+  claim min(upper.x, lower.x) <= result.left and result.right <= max(upper.x, lower.x)
 
   rise = lower.y - upper.y
   run = (lower.x - upper.x) * (y - upper.y)

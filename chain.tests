@@ -53,6 +53,14 @@ test "a segment of any length has the same few boxes from either end" (a: Point,
   expect boxes == cover(b, a, frame, even(1)) and boxes.size <= frame.width()
 }
 
+test "a segment is cut off at all four sides of the frame" {
+  far: Coordinate = max_coordinate
+  diagonal = (Point(-far, -far), Point(far, far))
+  strip = each(Rect(0, -far, 10, far), Rect(-far, 0, far, 10))
+  expect cover(diagonal.0, diagonal.1, strip, even(1))
+    == List.filled_by(10, i => Rect(i, i, i + 1, i + 1))
+}
+
 test "the longest segment is exact where it passes through a small frame" {
   far: Coordinate = max_coordinate
   (a, b) = (Point(-far, far - 1), Point(far, -far))

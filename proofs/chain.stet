@@ -7,14 +7,19 @@ spec fn offset(x: Int, y: Int, upper: Point, lower: Point) -> Int {
   (x - upper.x) * (lower.y - upper.y) - (y - upper.y) * (lower.x - upper.x)
 }
 
-// A segment that's between a box's sides at its top and at its bottom is between them all the way.
+// Whether a segment is between a box's sides at the box's top and at its bottom.
+spec fn spans(box: Rect, upper: Point, lower: Point) -> Bool {
+  offset(box.left, box.top, upper, lower) <= 0 <= offset(box.right, box.top, upper, lower)
+    and offset(box.left, box.bottom, upper, lower)
+      <= 0
+      <= offset(box.right, box.bottom, upper, lower)
+}
+
+// Then it's between them all the way.
 proof fn stays_between(spot: Spot, upper: Point, lower: Point, box: Rect) {
   require upper.y < lower.y, lies_on(spot, upper, lower)
   require box.top * spot.scale <= spot.y <= box.bottom * spot.scale
-  require offset(box.left, box.top, upper, lower) <= 0 <= offset(box.right, box.top, upper, lower)
-  require offset(box.left, box.bottom, upper, lower)
-    <= 0
-    <= offset(box.right, box.bottom, upper, lower)
+  require spans(box, upper, lower)
 
   claim box.has(spot)
 
@@ -54,6 +59,30 @@ spec fn is_tight(box: Rect, upper: Point, lower: Point) -> Bool {
   }
 
   offset(box.right - 1, rightmost, upper, lower) < 0 < offset(box.left + 1, leftmost, upper, lower)
+}
+
+// The same for the box's top and its bottom.
+spec fn is_tight_down(box: Rect, upper: Point, lower: Point) -> Bool {
+  (after_top, before_bottom) = (box.top + 1, box.bottom - 1)
+  if upper.x <= lower.x {
+    offset(box.left, after_top, upper, lower) < 0 < offset(box.right, before_bottom, upper, lower)
+  } else {
+    offset(box.left, before_bottom, upper, lower) < 0 < offset(box.right, after_top, upper, lower)
+  }
+}
+
+// A band that shares a row with the bounds of a part of the segment also shares a column with them.
+proof fn band_meets_part(box: Rect, part: Rect, upper: Point, lower: Point) {
+  require upper.y < lower.y, spans(box, upper, lower), is_tight_down(part, upper, lower)
+  require box.top < part.bottom, part.top < box.bottom
+
+  claim box.intrudes_on(part)
+
+  (rise, run) = (lower.y - upper.y, (lower.x - upper.x).abs())
+  mul_monotonic(part.top + 1, box.bottom, run)
+  mul_monotonic(box.top, part.bottom - 1, run)
+  prove (box.right - part.left) * rise > 0
+  prove (part.right - box.left) * rise > 0
 }
 
 // The spot that's step / steps of the way from one end of a segment to the other.

@@ -14,6 +14,7 @@ fn main() {
   run("scattered points", scattered(huge, n), none)
   run("points on a screen", scattered(screen, n), none)
   run("a noisy line chart", line_chart(n), none)
+  run("a zoomed line chart", zoomed_chart(n), none)
   run("long segments", stripes(n / 10_000), none)
   run("a grid", grid(side), 2 * (side + 1))
   run("a diagonal of points", diagonal(n), 4 * n)
@@ -54,6 +55,12 @@ fn scattered(frame: Rect, n: Int) -> Scene {
 fn line_chart(n: Int) -> Scene {
   var rng = random.new(2)
   samples = List.filled_by(n + 1, i => Point(i * screen.right / n, i * 700 / n + rng.below(300)))
+  Scene(screen, List.filled_by(n, i => Obstacle.segment(samples[i], samples[i + 1])))
+}
+
+// Only two of its segments are on the screen.
+fn zoomed_chart(n: Int) -> Scene {
+  samples = List.filled_by(n + 1, i => Point(960 * (i - n / 2), 500 * (i % 2)))
   Scene(screen, List.filled_by(n, i => Obstacle.segment(samples[i], samples[i + 1])))
 }
 

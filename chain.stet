@@ -170,8 +170,6 @@ fn part_between(upper: Point, lower: Point, left: Int, right: Int) -> Rect? {
   } by {
     turned = Spot { x: spot.y, y: spot.x, scale: spot.scale }
     prove lies_on(turned, first.transposed(), last.transposed())
-    prove from * spot.scale <= spot.x <= to * spot.scale
-    prove mirrored.has(turned)
   }
 
   mirrored.transposed()

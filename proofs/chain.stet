@@ -78,6 +78,7 @@ proof fn band_meets_part(box: Rect, part: Rect, upper: Point, lower: Point) {
 
   claim box.intrudes_on(part)
 
+  // The segment has entered the part by the band's bottom, and hasn't left it at the band's top.
   (rise, run) = (lower.y - upper.y, (lower.x - upper.x).abs())
   mul_monotonic(part.top + 1, box.bottom, run)
   mul_monotonic(box.top, part.bottom - 1, run)
@@ -153,7 +154,6 @@ proof fn passes_over(rect: Rect, box: Rect, upper: Point, lower: Point, margin: 
   along_lies_on(upper, lower, step, steps)
   spot = along(upper, lower, step, steps)
   prove rect.left * steps < spot.x < rect.right * steps
-  prove (rect.top - margin) * steps <= box.top * steps
   prove box.bottom * steps <= (rect.bottom + margin) * steps
 }
 

@@ -3,12 +3,15 @@
 ## Open questions
 SPEC.md leaves these open. Each says what the package does today.
 - **Nearest to what?** To a point that the caller gives, by the straight line to the closest part of
-  the rectangle. It isn't measured from center to center.
+  the rectangle. It isn't measured from center to center. So every room that holds the box and
+  touches the anchor is equally near, and the largest wins, even if a smaller one would center the
+  box better. Should the better centered one win instead?
 - **How small is a segment's box?** The caller may say how thick the boxes are. Otherwise they're as
   thin as can be in a frame of up to 4096 units a side, and grow in proportion in a larger one,
   across with its width and down with its height. A thickness that's given applies both ways.
   In the rules below, a thicker chain counts as its segment, so a side may rest on the chain, less
   than the thickness from the segment, and a rectangle that close to a segment may be missed.
+  Is that acceptable by default? The alternative is always 1, and up to two billion boxes a segment.
 - **How large is a coordinate?** At most a billion either way, so that every area and squared
   distance is an exact Int.
 

@@ -95,8 +95,9 @@ segments, that just means empty.
 - **Chains are thin and short.** No box of a chain is thicker than the thickness. By default that's
   1 in a frame of up to 4096 a side, and no chain has more than 4096 boxes in any frame. No obstacle
   has more than one box that misses the frame.
-- **The default loses little,** whatever the frame's proportions. A rectangle in the frame is inside
-  a room if it keeps a 4096th of the frame's width across, and of its height down, from everything.
+- **The default loses little,** whatever the frame's proportions. A rectangle in the frame that has
+  some area is inside a room if its distance from each obstacle is a 4096th of the frame's width
+  across, or a 4096th of its height down.
 - **Each call in the table ends, and doesn't panic,** so no sum overflows and no index is out of
   range.
 
@@ -104,12 +105,14 @@ segments, that just means empty.
 - They're about calls that return, and a call can still run out of memory. Nor is it proved that the
   sweep's tree fits the stack, though it's a balanced one that's never more than 64 deep.
 - Above a thickness of 1, a rectangle that's empty but not well clear may be missed, so a pick may
-  be none although your box would just fit beside a segment.
+  be none although your box would fit beside a segment. With a thickness of your own that's as large
+  as the frame's shorter side, one segment can block the whole frame.
 - They use the code's own definitions of a few terms, such as a rectangle's width, area and edges,
-  and squared distance. Those are only tested. They also rely on the claims of Stet's standard
-  library.
+  squared distance, and which field of `Stops` is which side. Those are only tested. They also rely
+  on the claims of Stet's standard library.
 
 The tests compare small scenes with a plain model that tries every rectangle and uses no chains. For
 thicker chains, including a large frame's default, they measure the answers against the segments.
-Times and memory are only measured, and the demo is only tested. What's checked at run time is your
-input: that numbers are in range, and that a `Rect`'s sides aren't swapped.
+That a segment is cut the way that makes fewer boxes is only tested, and so is the demo. Times and
+memory are only measured. What's checked at run time is your input: that numbers are in range, and
+that a `Rect`'s sides aren't swapped.

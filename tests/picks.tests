@@ -94,6 +94,12 @@ test "a caption goes in the nearest room that's big enough" {
   expect scene.nearest(Point(3, 5), 5, 1) is none
 }
 
+test "of rooms that touch the anchor the largest wins, though another would center the box" {
+  scene = Scene(Rect(0, 0, 100, 100), [dot(40, 5)])
+  expect scene.rooms().any(room => room.contains(Rect(45, 0, 55, 10)))
+  expect scene.nearest(Point(50, 5), 10, 10)?.box == Rect(45, 5, 55, 15)
+}
+
 test "the README's example gives what it says" {
   scene = Scene(Rect(0, 0, 100, 60), [
     :point(Point(80, 45)),

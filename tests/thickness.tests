@@ -87,6 +87,13 @@ test "a thick chain can stop a side long before it would hit a shallow segment" 
   expect Scene(frame, [shallow], thickness: 8).rooms() == [Rect(800, 0, 1000, 8)]
 }
 
+test "a thick chain can hide a place that fits, or block the whole frame" {
+  (frame, diagonal) = (Rect(0, 0, 8192, 8192), Obstacle.segment(Point(0, 0), Point(8192, 8192)))
+  expect Scene(frame, [diagonal]).nearest(Point(0, 0), 4095, 4097) is none
+  expect Scene(frame, [diagonal], thickness: 1).nearest(Point(0, 0), 4095, 4097) is not none
+  expect Scene(frame, [diagonal], thickness: 8192).largest() is none
+}
+
 test "a segment that passes just outside a corner changes nothing, however thick its chain is" {
   frame = Rect(0, 0, 9, 9)
   (a, b) = each((Point(-4, 4), Point(4, -4)), (Point(8, 12), Point(11, 3)))

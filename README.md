@@ -96,8 +96,8 @@ segments, that just means empty.
   1 in a frame of up to 4096 a side, and no chain has more than 4096 boxes in any frame. No obstacle
   has more than one box that misses the frame.
 - **The default loses little,** whatever the frame's proportions. A rectangle in the frame that has
-  some area is inside a room if its distance from each obstacle is a 4096th of the frame's width
-  across, or a 4096th of its height down.
+  some area is inside a room if it would still be empty with its sides moved out by a 4096th of the
+  frame's width, and its top and bottom by a 4096th of the frame's height.
 - **Each call in the table ends, and doesn't panic,** so no sum overflows and no index is out of
   range.
 

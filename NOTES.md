@@ -1,29 +1,29 @@
 # Notes
 
-## Open questions
-SPEC.md leaves these open. Each says what the package does today.
-- **Nearest to what?** To a point that the caller gives, by the straight line to the closest part of
-  the rectangle. It isn't measured from center to center. So every room that holds the box and
-  touches the anchor is equally near, and the largest wins, even if a smaller one would center the
-  box better. Should the better centered one win instead?
-- **How small is a segment's box?** The caller may say how thick the boxes are. Otherwise they're as
-  thin as can be in a frame of up to 4096 units a side, and grow in proportion in a larger one,
-  across with its width and down with its height. A thickness that's given applies both ways.
-  In the rules below, a thicker chain counts as its segment, so a side may rest on the chain, less
-  than the thickness from the segment, and a rectangle that close to a segment may be missed.
-  Is that acceptable by default? The alternative is always 1, and up to two billion boxes a segment.
-- **How large is a coordinate?** At most a billion either way, so that every area and squared
-  distance is an exact Int.
-
 ## Rules that must always hold
 1. A rectangle that I'm given covers none of my points, boxes or segments, and stays in my frame.
 2. It can't grow: each of its sides rests on an obstacle or on the frame.
 3. The list has every such rectangle, and has none twice.
 4. The one that's picked is the best there is, and I'm told that nothing fits only if nothing does.
-5. Giving the same obstacles in another order never changes which rectangle I get.
+5. Giving the same obstacles in another order never changes the room or the box that I get.
 6. The obstacles that are named for a side are just those that stop it.
+7. If the centered place is well clear, in README.md's sense, that's the box that `nearest` gives me.
+8. No place for my box that's well clear is nearer to the anchor than the one I get, or is as near
+   with a smaller shift.
 
 ## Other rules
+- Nearness is measured by the straight line from the anchor to a rectangle's closest part.
+- The *centered place* is the box of the asked size that's centered on the anchor, whether or not
+  it's free or in the frame. A box's *shift* is how far it has been moved from there, in a straight
+  line. Of the rooms that hold the box and are equally near, at any distance, `nearest` picks the one
+  with the smallest shift. Shifts are compared exactly, and area only settles equal ones.
+- The caller may say how thick a segment's boxes are, and that applies both ways. Otherwise they're
+  as thin as can be in a frame of up to 4096 units a side, and grow in proportion in a larger one,
+  across with its width and down with its height.
+- In rules 1 to 6, a thicker chain counts as its segment, so a side may rest on the chain, less than
+  the thickness from the segment, and a rectangle that close to a segment may be missed. So in a
+  frame over 4096 a side, the default may hide a tight fit. A thickness of 1 finds every fit.
+- Coordinates go up to a billion either way, so that every area and squared distance is an exact Int.
 - A room has some width and some height, so a frame with no area has no rooms.
 - A box with no width or no height is still an obstacle, like a line or a point.
 - A point or a box that only touches a room's corner doesn't stop either side there. A slanted

@@ -38,6 +38,11 @@ The three picks return none if nothing fits. Otherwise you get the `room`, its `
 `box` in it to draw in. Of equally good rooms, the larger wins, then the higher, then the one
 further left, and then the wider.
 
+For `nearest`, one thing comes before those. The *centered place* is your box centered on the
+anchor, with an odd extra unit on the right or below, whether or not it's free or in the frame. A
+box's *shift* is how far it has been moved from there, in a straight line. Of the rooms whose
+closest parts are equally near to the anchor, the one with the smallest shift wins.
+
 - **Rectangles** are `Rect(left, top, right, bottom)`, and y grows downward. Sides are lines and not
   pixels, so a room may touch an obstacle. For a margin, or a marker that has a size, pass a box.
 - **Coordinates** go up to a billion either way. One that's out of range panics, as does a `Rect`

@@ -11,7 +11,8 @@ must only panic explicitly
 import ./chain
 import ./geometry { is_room, lies_on }
 import ./goal {
-  Goal, Label, Shape, comes_as_near, holds_as_much, is_centered, is_shaped_to_fit, wins_tie,
+  Goal, Label, Shape, comes_as_near, holds_as_much, is_centered, is_shaped_to_fit, shifts_as_little,
+  shifts_less, wins_tie,
 }
 import ./sweep
 
@@ -153,7 +154,8 @@ pub fn Scene.largest_shaped(self, width: Proportion, height: Proportion) -> Plac
 }
 
 // Of the rooms that hold a box of this size, the one that comes nearest to `anchor`, or none if no
-// room holds it. The box is centered on the anchor, as nearly as that room allows.
+// room holds it. The box is centered on the anchor, as nearly as that room allows. Of rooms that
+// are equally near, the one that shifts the box least from there wins.
 pub fn Scene.nearest(self, anchor: Point, width: Size, height: Size) -> Placement? {
   claim terminates
   claim never panics except ["deep recursion"]
@@ -170,7 +172,10 @@ pub fn Scene.nearest(self, anchor: Point, width: Size, height: Size) -> Placemen
     if is_room(other, @frame, @boxes()) and other.width() >= width and other.height() >= height {
       result is some(found)
         and comes_as_near(found.box, other, anchor)
-        and if comes_as_near(other, found.room, anchor) { wins_tie(found.room, other) }
+        and if comes_as_near(other, found.room, anchor) {
+          shifts_as_little(found.box, other, anchor)
+            and (shifts_less(found.box, other, anchor) or wins_tie(found.room, other))
+        }
     }
   }
 

@@ -20,6 +20,15 @@ pub data Label { anchor: Point, width: Size, height: Size }
 
 fn Label.fits_in(self, room: Rect) -> Bool { @width <= room.width() and @height <= room.height() }
 
+// The square of how far a room moves the label from being centered on its anchor. The centered box
+// may reach past the range of coordinates, so this measures from the middle of the one in the room.
+fn Label.squared_shift_in(self, room: Rect) -> Int {
+  require @fits_in(room)
+
+  box = box_around(@anchor, @width, @height, room)
+  squared_distance(Point(box.left + @width / 2, box.top + @height / 2), @anchor)
+}
+
 // How well a room serves the goal, where more is better, or none if it doesn't serve it at all.
 pub fn Goal.score(self, room: Rect) -> Int? {
   match self {
@@ -31,14 +40,19 @@ pub fn Goal.score(self, room: Rect) -> Int? {
   }
 }
 
-// Of two rooms with the same score, the larger wins, then the higher, then the one further left,
-// and then the wider. No two rooms are equal in all of those, so it can't matter which was found
-// first.
+// Of two rooms with the same score, the one that shifts a label less wins, then the larger, then
+// the higher, then the one further left, and then the wider. No two rooms are equal in all of
+// those, so it can't matter which was found first.
 fn Goal.prefers(self, room: Rect, other: Rect?) -> Bool {
   score = @score(room) else return false
   rival = other else return true
   rival_score = @score(rival) else return true
   if score != rival_score { return score > rival_score }
+  if self is :near(label) {
+    (shift, rival_shift) = (label.squared_shift_in(room), label.squared_shift_in(rival))
+    if shift != rival_shift { return shift < rival_shift }
+  }
+
   if room.area() != rival.area() { return room.area() > rival.area() }
   (room.top, room.left, -room.right) < (rival.top, rival.left, -rival.right)
 }
@@ -171,6 +185,35 @@ pub spec fn comes_as_near(rect: Rect, other: Rect, anchor: Point) -> Bool {
     if other.has_point(point) {
       squared_distance(rect.closest_to(anchor), anchor) <= squared_distance(point, anchor)
     }
+  }
+}
+
+// The square of how far a box has been moved from its centered place. That's the box of the same
+// size that's centered on `anchor`, with an odd extra unit on the right or below.
+pub spec fn squared_shift(box: Rect, anchor: Point) -> Int {
+  across = box.left - (anchor.x - box.width() / 2)
+  down = box.top - (anchor.y - box.height() / 2)
+  across * across + down * down
+}
+
+// Whether `place` is somewhere in the room that a box of this one's size could go.
+spec fn is_place_for(box: Rect, place: Rect, room: Rect) -> Bool {
+  room.contains(place) and place.width() == box.width() and place.height() == box.height()
+}
+
+// Whether a box is shifted no more than it would be anywhere in `other`.
+pub spec fn shifts_as_little(box: Rect, other: Rect, anchor: Point) -> Bool {
+  every place: Rect {
+    if is_place_for(box, place, other) {
+      squared_shift(box, anchor) <= squared_shift(place, anchor)
+    }
+  }
+}
+
+// Whether a box is shifted less than it would be anywhere in `other`.
+pub spec fn shifts_less(box: Rect, other: Rect, anchor: Point) -> Bool {
+  every place: Rect {
+    if is_place_for(box, place, other) { squared_shift(box, anchor) < squared_shift(place, anchor) }
   }
 }
 

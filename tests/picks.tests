@@ -1,4 +1,4 @@
-import emptyrect { Obstacle, Placement, Point, Rect, Scene }
+import emptyrect { Obstacle, Placement, Point, Rect, Scene, Stops }
 import ./scenes { model_rooms, random_scene, shuffled }
 
 const square = Rect(0, 0, 10, 10)
@@ -14,7 +14,7 @@ test "the largest room comes with its stops" {
   expect Scene(square, [dot(3, 4)]).largest() == Placement {
     room: Rect(3, 0, 10, 10),
     box: Rect(3, 0, 10, 10),
-    stops: emptyrect.Stops { left: :obstacles([0]), top: :frame, right: :frame, bottom: :frame },
+    stops: Stops { left: :obstacles([0]), top: :frame, right: :frame, bottom: :frame },
   }
 }
 
@@ -94,10 +94,72 @@ test "a caption goes in the nearest room that's big enough" {
   expect scene.nearest(Point(3, 5), 5, 1) is none
 }
 
-test "of rooms that touch the anchor the largest wins, though another would center the box" {
-  scene = Scene(Rect(0, 0, 100, 100), [dot(40, 5)])
-  expect scene.rooms().any(room => room.contains(Rect(45, 0, 55, 10)))
-  expect scene.nearest(Point(50, 5), 10, 10)?.box == Rect(45, 5, 55, 15)
+// The room and the box that `nearest` picks.
+fn placed(scene: Scene, anchor: Point, width: Size, height: Size) -> (Rect, Rect) {
+  found = scene.nearest(anchor, width, height) else panic("it fits")
+  (found.room, found.box)
+}
+
+test "a box goes in its centered place if that's free, though a larger room is as near" {
+  expect Scene(Rect(0, 0, 100, 100), [dot(40, 5)]).nearest(Point(50, 5), 10, 10) == Placement {
+    room: Rect(40, 0, 100, 100),
+    box: Rect(45, 0, 55, 10),
+    stops: Stops { left: :obstacles([0]), top: :frame, right: :frame, bottom: :frame },
+  }
+}
+
+test "a wide caption goes above its data point, and not beside it" {
+  scene = Scene(Rect(0, 0, 100, 60), [dot(80, 30)])
+  expect placed(scene, Point(80, 30), 30, 12) == (Rect(0, 0, 100, 30), Rect(65, 18, 95, 30))
+}
+
+test "a nearer room wins, though another would shift the box less" {
+  scene = Scene(Rect(0, 0, 100, 100), [:box(Rect(0, 0, 50, 52))])
+  expect placed(scene, Point(50, 50), 40, 4) == (Rect(50, 0, 100, 100), Rect(50, 48, 90, 52))
+}
+
+test "a shift of 3 across and 4 down is less than one of 6 down" {
+  scene = Scene(Rect(0, 0, 40, 40), [dot(26, 18), dot(18, 20)])
+  expect placed(scene, Point(20, 20), 10, 12) == (Rect(18, 18, 40, 40), Rect(18, 18, 28, 30))
+}
+
+test "a shift of 7 across is less than one of 6 across and 5 down" {
+  scene = Scene(Rect(0, 0, 40, 40), [dot(21, 17), dot(22, 28)])
+  expect placed(scene, Point(20, 20), 16, 16) == (Rect(0, 0, 21, 40), Rect(5, 12, 21, 28))
+}
+
+test "an odd size is shifted from a place that has its extra unit below or on the right" {
+  wide = Scene(Rect(0, 0, 40, 40), [dot(15, 20)])
+  expect placed(wide, Point(20, 20), 16, 5) == (Rect(0, 20, 40, 40), Rect(12, 20, 28, 25))
+  tall = Scene(Rect(0, 0, 40, 40), [dot(20, 15)])
+  expect placed(tall, Point(20, 20), 5, 16) == (Rect(20, 0, 40, 40), Rect(20, 12, 25, 28))
+}
+
+test "the shift decides between rooms that are equally far, at the limits of the coordinates" {
+  far = 1_000_000_000
+  scene = Scene(Rect(-far, -far, far, far), [:box(Rect(-far, -far, far - 100, far - 100))])
+  expect placed(scene, Point(-far, -far), 30, 12)
+    == (Rect(-far, far - 100, far, far), Rect(-far, far - 100, -far + 30, far - 88))
+
+  expect placed(scene, Point(-far, -far), 12, 30)
+    == (Rect(far - 100, -far, far, far), Rect(far - 100, -far, far - 88, -far + 30))
+}
+
+test "huge shifts are told apart when their squares differ by 1" {
+  // Both rooms shift the box by 2 * far - 99 one way. The one on the right, which would win a tie,
+  // also shifts it down by 1.
+  far = 1_000_000_000
+  scene = Scene(Rect(-far, -far, far, far - 50), [:box(Rect(-far, -far, far - 99, far - 100))])
+  expect scene.largest()?.room == Rect(far - 99, -far, far, far - 50)
+  expect scene.nearest(Point(1 - far, -far), 2, 2)?.room == Rect(-far, far - 100, far, far - 50)
+}
+
+test "a box may be as large as the largest frame, and a larger one doesn't fit" {
+  far = 1_000_000_000
+  scene = Scene(Rect(-far, -far, far, far), [])
+  anchor = Point(each(-far, far), each(-far, far))
+  expect scene.nearest(anchor, 2 * far, 2 * far)?.box == scene.frame
+  expect scene.nearest(anchor, each(2 * far + 1, 1 << 56), 1) is none
 }
 
 test "the README's example gives what it says" {
@@ -132,9 +194,12 @@ test "the nearest room is the model's, in any order" (
   anchor = Point(at.0, at.1)
   fitting = model_rooms(scene).filter(room => holds(room, size.0, size.1, 60))
   least = fitting.map(room => distance(anchor, room)).min()
+  nearest = fitting.filter(room => distance(anchor, room) == least)
+  least_shift = nearest.map(room => shift(room, size.0, size.1, anchor)).min()
+  tied = nearest.filter(room => shift(room, size.0, size.1, anchor) == least_shift)
 
   found = scene.nearest(anchor, size.0, size.1)
-  expect found?.room == tie_winner(fitting.filter(room => distance(anchor, room) == least))
+  expect found?.room == tie_winner(tied)
   expect shuffled(scene, seed).nearest(anchor, size.0, size.1)?.room == found?.room
   if found is some(Placement { room, box, .. }) {
     expect room.contains(box) and (box.width(), box.height()) == (size.0, size.1)
@@ -170,6 +235,14 @@ fn best_centered(room: Rect, width: Int, height: Int, center: Point) -> Rect? {
     (across, down) = (box.left + box.right - 2 * center.x, box.top + box.bottom - 2 * center.y)
     (across.pow(2) + down.pow(2), -box.left, -box.top)
   })
+}
+
+// The square of how far a room's box is from where it would go if nothing were in its way.
+fn shift(room: Rect, width: Int, height: Int, anchor: Point) -> Int {
+  open = Rect(anchor.x - width, anchor.y - height, anchor.x + width, anchor.y + height)
+  centered = best_centered(open, width, height, anchor) else panic("that's twice the box's size")
+  box = best_centered(room, width, height, anchor) else panic("the room holds the box")
+  (box.left - centered.left).pow(2) + (box.top - centered.top).pow(2)
 }
 
 // The least squared distance to any grid point of the rectangle.

@@ -217,6 +217,38 @@ pub spec fn shifts_less(box: Rect, other: Rect, anchor: Point) -> Bool {
   }
 }
 
+// A room's shift is the least that the label has anywhere in it.
+proof fn room_shift_is_least(box: Rect, room: Rect, anchor: Point) {
+  about shifts_as_little(box, room, anchor)
+
+  require box.width() <= room.width(), box.height() <= room.height()
+
+  spec label = Label { anchor, width: box.width(), height: box.height() }
+  spec shift = squared_shift(box, anchor)
+  claim shifts_as_little(box, room, anchor) == (shift <= label.squared_shift_in(room))
+  claim shifts_less(box, room, anchor) == (shift < label.squared_shift_in(room))
+
+  (width, height) = (box.width(), box.height())
+  best = box_around(anchor, width, height, room)
+  prove is_place_for(box, best, room)
+    and squared_shift(best, anchor) == label.squared_shift_in(room)
+  prove every place: Rect {
+    if is_place_for(box, place, room) {
+      squared_shift(best, anchor) <= squared_shift(place, anchor)
+    }
+  } by {
+    clamping_moves_least(anchor.x - width / 2, room.left, room.right - width, place.left)
+    clamping_moves_least(anchor.y - height / 2, room.top, room.bottom - height, place.top)
+  }
+}
+
+proof fn clamping_moves_least(from: Int, low: Int, high: Int, other: Int) {
+  require low <= other <= high
+
+  spec moved = from.clamp(low, high) - from
+  claim moved * moved <= (other - from) * (other - from)
+}
+
 // Whether no box of the same size in the room has its middle nearer to (x, y), across or down.
 pub spec fn is_centered(box: Rect, room: Rect, x: Int, y: Int) -> Bool {
   every other: Rect {

@@ -3,7 +3,7 @@
 
 import ./emptyrect { Grain, Obstacle, Placement, Point, Proportion, Rect, Scene, Side, Spot }
 import ./geometry { is_empty, is_room, max_coordinate, rests }
-import ./goal { Goal, Label, Shape, comes_as_near, holds_as_much }
+import ./goal { Goal, Label, Shape, comes_as_near, holds_as_much, squared_shift }
 import ./sweep { is_in_order }
 
 // No part of any obstacle is in a room's interior, even between the grid's points.
@@ -274,6 +274,56 @@ pub proof fn nothing_beats_the_nearest(
     room = grown_to_a_room(rect, scene.frame, boxes)
     prove room.width() >= width and room.height() >= height
   }
+}
+
+// No place for the box that's well clear is nearer than the one that's picked, or is as near with a
+// smaller shift.
+pub proof fn no_place_is_better_centered(scene: Scene, place: Rect, anchor: Point) {
+  require is_well_clear(place, scene)
+
+  claim if scene.nearest(anchor, place.width(), place.height()) returns pick {
+    pick is some(found)
+      and comes_as_near(found.box, place, anchor)
+      and if comes_as_near(place, found.box, anchor) {
+        squared_shift(found.box, anchor) <= squared_shift(place, anchor)
+      }
+  }
+
+  stand_ins_are_faithful(scene, place)
+  nothing_beats_the_nearest(scene, place, anchor, place.width(), place.height())
+  if scene.nearest(anchor, place.width(), place.height()) returns some(found)
+      and scene.boxes() returns boxes {
+    // A room around the place is at least as near as the place is.
+    room = grown_to_a_room(place, scene.frame, boxes)
+    prove room.width() >= place.width() and room.height() >= place.height()
+    prove if comes_as_near(place, found.box, anchor) { comes_as_near(room, found.room, anchor) }
+  }
+}
+
+// A box is never pushed aside from a centered place that's well clear. This says what centered
+// means without using shifts: the middle is on the anchor, or half a unit to the right or below.
+pub proof fn a_free_centered_place_is_picked(scene: Scene, place: Rect, anchor: Point) {
+  require is_well_clear(place, scene)
+  require 0 <= place.left + place.right - 2 * anchor.x <= 1
+  require 0 <= place.top + place.bottom - 2 * anchor.y <= 1
+
+  claim if scene.nearest(anchor, place.width(), place.height()) returns pick {
+    pick is some(found) and found.box == place
+  }
+
+  no_place_is_better_centered(scene, place, anchor)
+  prove place.closest_to(anchor) == anchor and squared_shift(place, anchor) == 0
+  if scene.nearest(anchor, place.width(), place.height()) returns some(found) {
+    prove comes_as_near(place, found.box, anchor)
+    prove squared_shift(found.box, anchor) == 0
+    unshifted_is_centered(found.box, anchor)
+  }
+}
+
+proof fn unshifted_is_centered(box: Rect, anchor: Point) {
+  require squared_shift(box, anchor) == 0
+
+  claim box.left == anchor.x - box.width() / 2 and box.top == anchor.y - box.height() / 2
 }
 
 // The default thickness loses nothing on a screen, and keeps a chain short in a frame of any size.

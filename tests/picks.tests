@@ -200,7 +200,8 @@ test "the nearest room is the model's, in any order" (
 
   found = scene.nearest(anchor, size.0, size.1)
   expect found?.room == tie_winner(tied)
-  expect shuffled(scene, seed).nearest(anchor, size.0, size.1)?.room == found?.room
+  reordered = shuffled(scene, seed).nearest(anchor, size.0, size.1)
+  expect reordered?.room == found?.room and reordered?.box == found?.box
   if found is some(Placement { room, box, .. }) {
     expect room.contains(box) and (box.width(), box.height()) == (size.0, size.1)
     expect distance(anchor, box) == least

@@ -64,6 +64,21 @@ test "a rectangle that keeps its distance is in some room" (seed: u64) {
   }
 }
 
+test "a box goes in its centered place whenever that keeps its distance" (seed: u64) {
+  var rng = random.new(seed)
+  (width, height) = (1 + rng.below(4), 1 + rng.below(4))
+  for scene in [random_scene(seed)] + thick_scenes(seed) {
+    for place in model.rectangles_in(scene.frame) {
+      if (place.width(), place.height()) != (width, height) { continue }
+      r = model.sides_of(place)
+      if scene.obstacles.all(obstacle => is_well_clear(r, obstacle, scene.grain())) {
+        anchor = Point(place.left + width / 2, place.top + height / 2)
+        expect scene.nearest(anchor, width, height)?.box == place
+      }
+    }
+  }
+}
+
 test "order and direction don't change a thick scene's rooms" (seed: u64) {
   for scene in thick_scenes(seed) { expect shuffled(scene, seed).rooms() == scene.rooms() }
 }

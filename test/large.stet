@@ -45,6 +45,13 @@ fn run(name: Str, scene: Scene, expected_rooms: Int?) {
   }
 
   if scene.nearest(Point(0, 0), side, side) is none { panic("{name}: the square doesn't fit") }
+
+  // A room's corner is free, so a small box stays there, however many larger rooms are as near.
+  room = rooms[rooms.size / 2]
+  (x, y) = (room.left, room.top)
+  if scene.nearest(Point(x, y), 1, 1)?.box != Rect(x, y, x + 1, y + 1) {
+    panic("{name}: a box was pushed out of its centered place")
+  }
 }
 
 fn scattered(frame: Rect, n: Int) -> Scene {

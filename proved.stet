@@ -315,7 +315,6 @@ pub proof fn a_free_centered_place_is_picked(scene: Scene, place: Rect, anchor: 
   prove place.closest_to(anchor) == anchor and squared_shift(place, anchor) == 0
   if scene.nearest(anchor, place.width(), place.height()) returns some(found) {
     prove comes_as_near(place, found.box, anchor)
-    prove squared_shift(found.box, anchor) == 0
     unshifted_is_centered(found.box, anchor)
   }
 }

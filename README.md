@@ -88,7 +88,10 @@ segments, that just means empty.
 - **Each pick is the best.** No room, and no rectangle that's well clear, has more area than
   `largest`'s room, holds a bigger box of the shape than `largest_shaped`'s room, or holds your box
   and comes nearer to the anchor than `nearest`'s box. A pick is none only if none of them will do.
-  Ties between rooms are broken as above.
+  Ties between rooms are broken as above, starting with the shift for `nearest`.
+- **A box isn't pushed aside for nothing.** If the centered place is well clear, that's the box that
+  `nearest` gives. No place for your box that's well clear is nearer to the anchor than the one you
+  get, or is as near with a smaller shift.
 - **Each box is where it belongs,** inside its room. `nearest`'s has the size that you asked for,
   and no place in that room is better centered on the anchor. A shaped box is the biggest that the
   room holds, rounded down, and is centered in the room to within a unit.
@@ -110,8 +113,10 @@ segments, that just means empty.
 - They're about calls that return, and a call can still run out of memory. Nor is it proved that the
   sweep's tree fits the stack, though it's a balanced one that's never more than 64 deep.
 - Above a thickness of 1, a rectangle that's empty but not well clear may be missed, so a pick may
-  be none although your box would fit beside a segment. With a thickness of your own that's as large
-  as the frame's shorter side, one segment can block the whole frame.
+  be none although your box would fit beside a segment. That goes for the default in a frame over
+  4096 a side: beside the diagonal of a square of 8192, it hides the place for a box of 4095 by 4097.
+  A thickness of 1 finds every fit, for any box that has some area. With a thickness of your own
+  that's as large as the frame's shorter side, one segment can block the whole frame.
 - They use the code's own definitions of a few terms, such as a rectangle's width, area and edges,
   squared distance, and which field of `Stops` is which side. Those are only tested. They also rely
   on the claims of Stet's standard library.

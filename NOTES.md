@@ -10,6 +10,12 @@
 7. If the centered place is well clear, in README.md's sense, that's the box that `nearest` gives me.
 8. No place for my box that's well clear is nearer to the anchor than the one I get, or is as near
    with a smaller shift.
+9. Every caption's padded box is in the frame, and has no obstacle and no other caption's box in its
+   interior, whichever was placed first.
+10. A caption is left out only if, at its turn, no well clear place for its padded box was within
+    reach.
+11. Reordering my obstacles or my captions never changes a caption's room or box, except that
+    captions that are alike in everything may trade answers.
 
 ## Other rules
 - Nearness is measured by the straight line from the anchor to a rectangle's closest part.
@@ -36,3 +42,9 @@
 - An anchor may be inside an obstacle or outside the frame, and the box that's asked for may have no
   width or no height.
 - If `stops` is given a rectangle that isn't a room, a side that rests on nothing has an empty list.
+- A caption's width, height and reach, and the gap, may be any Int from 0 up, and its priority any
+  Int at all. A reach that's longer than any distance still has its turn before no reach.
+- A caption with no width or no height is placed like any other, and its box is then in the way of
+  later ones, like a line or a point.
+- A side of a caption's room names only captions that had been placed by its turn, and is stopped by
+  their boxes and not by their padding.

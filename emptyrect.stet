@@ -15,13 +15,16 @@ import ./goal {
   shifts_less, wins_tie,
 }
 import ./sweep
+import ./turns
 
 part proofs/emptyrect
 
 pub const max_coordinate = geometry.max_coordinate
 
+pub type Caption = turns.Caption
 pub type Coordinate = geometry.Coordinate
 pub type Grain = chain.Grain
+pub type Length = turns.Length
 pub type Point = geometry.Point
 pub type Proportion = goal.Proportion
 pub type Rect = geometry.Rect

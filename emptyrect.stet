@@ -80,6 +80,9 @@ pub fn Stops.on(self, side: Side) -> Stop {
 // The room that was picked, and the box inside it where what was asked for goes.
 pub data Placement { room: Rect, box: Rect, stops: Stops }
 
+// A caption's room as it was at its turn, and the box to draw in, without its padding.
+pub data PlacedCaption { room: Rect, box: Rect }
+
 // Each segment is covered by boxes that are at most `thickness` thick, so space that's less than
 // that far from it may go unused. For the default, see `grain`.
 pub fn Scene.new(
@@ -199,6 +202,21 @@ fn Scene.pick(self, wanted: Goal) -> Placement? {
 
   room = try wanted.best_room(@frame, @boxes())
   Placement { room, box: wanted.box_in(room), stops: @stops(room) }
+}
+
+// Places the captions in turn, each with `gap` clear around it. A caption's padded box goes where
+// `nearest` would put it if the captions that have been placed were obstacles too. The answers are
+// in the list's order, with none for a caption that fits nowhere within its reach.
+pub fn Scene.place_captions(self, captions: [Caption], gap: Length = 0) -> List<PlacedCaption?> {
+  var boxes = @boxes()
+  var answers = List<PlacedCaption?>.filled(captions.size, none)
+  for index in turns.turn_order(captions) {
+    (room, box) = turns.take_turn(captions[index], gap, @frame, boxes) else continue
+    answers[index] = PlacedCaption { room, box }
+    boxes.push(box)
+  }
+
+  answers
 }
 
 // What keeps each side of a room from moving outward. This looks at every obstacle.

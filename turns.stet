@@ -1,6 +1,8 @@
-// One of several captions that are placed together, and the order in which they take turns.
+// Captions that are placed together take turns. This says in what order, and what one gets at its
+// turn.
 
-import ./geometry { Point }
+import ./geometry { Point, Rect, max_coordinate, squared_distance }
+import ./goal { Goal, Label }
 
 // A size or a distance that's asked for. It may be far more than any frame has.
 pub type Length = Int where it >= 0
@@ -43,4 +45,23 @@ pub fn goes_before(captions: [Caption], index: Size, other: Size) -> Bool {
   reach = a.reach else return false
   other_reach = b.reach else return true
   reach < other_reach
+}
+
+// The caption's room among these boxes, and its own box there without the padding, or none if it's
+// left out.
+pub fn take_turn(caption: Caption, gap: Length, frame: Rect, boxes: [Rect]) -> (Rect, Rect)? {
+  // No frame is larger than this, and ruling the rest out keeps the padded size from overflowing.
+  if max(max(caption.width, caption.height), gap) > 2 * max_coordinate { return none }
+
+  (width, height) = (caption.width + 2 * gap, caption.height + 2 * gap)
+  wanted = Goal.near(Label { anchor: caption.anchor, width, height })
+  room = try wanted.best_room(frame, boxes)
+  padded = wanted.box_in(room)
+  if not caption.reaches(padded) { return none }
+  (room, Rect(padded.left + gap, padded.top + gap, padded.right - gap, padded.bottom - gap))
+}
+
+fn Caption.reaches(self, rect: Rect) -> Bool {
+  reach = @reach else return true
+  squared_distance(rect.closest_to(@anchor), @anchor) <= i128(reach) * reach
 }

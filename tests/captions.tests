@@ -1,0 +1,107 @@
+import emptyrect { Caption, PlacedCaption, Point, Rect, Scene }
+
+const chart = Rect(0, 0, 100, 60)
+const middle = Point(50, 30)
+const upper = Rect(0, 0, 100, 30)
+const lower = Rect(0, 30, 100, 60)
+const far = 1_000_000_000
+
+fn placed(box: Rect, room: Rect) -> PlacedCaption? { PlacedCaption { room, box } }
+
+test "three captions that are alike go above their point, below it, and above the first" {
+  caption = Caption(middle, 30, 10)
+  expect Scene(chart, [:point(middle)]).place_captions([caption, caption, caption], gap: 2) == [
+    placed(Rect(35, 18, 65, 28), upper),
+    placed(Rect(35, 32, 65, 42), lower),
+    placed(Rect(35, 6, 65, 16), Rect(0, 0, 100, 18)),
+  ]
+}
+
+test "the wider caption goes first" {
+  captions = [Caption(middle, 20, 10), Caption(middle, 30, 10)]
+  expect Scene(chart, [:point(middle)]).place_captions(captions)
+    == [placed(Rect(40, 30, 60, 40), lower), placed(Rect(35, 20, 65, 30), upper)]
+}
+
+test "priority comes before width" {
+  captions = [Caption(middle, 20, 10), Caption(middle, 30, 10, priority: -1)]
+  expect Scene(chart, [:point(middle)]).place_captions(captions)
+    == [placed(Rect(40, 20, 60, 30), upper), placed(Rect(35, 30, 65, 40), lower)]
+}
+
+test "two captions have one gap between them, in either order" {
+  (scene, low, high) = (Scene(chart, []), Caption(Point(50, 32), 20, 10), Caption(middle, 20, 10))
+  expect scene.place_captions([low, high], gap: 3)
+    == [placed(Rect(40, 38, 60, 48), Rect(0, 35, 100, 60)), placed(Rect(40, 25, 60, 35), chart)]
+
+  expect scene.place_captions([high, low], gap: 3)
+    == [placed(Rect(40, 25, 60, 35), chart), placed(Rect(40, 38, 60, 48), Rect(0, 35, 100, 60))]
+}
+
+test "the padding keeps clear of a slanted line" {
+  scene = Scene(Rect(0, 0, 40, 40), [:segment(Point(0, 40), Point(40, 0))])
+  expect scene.place_captions([Caption(Point(20, 20), 10, 4, reach: 0)], gap: 2)
+    == [placed(Rect(8, 14, 18, 18), Rect(0, 0, 20, 20))]
+}
+
+test "exactly at the reach is near enough, and a caption that's left out takes no space" {
+  scene = Scene(Rect(0, 0, 40, 40), [:box(Rect(0, 0, 40, 14)), :box(Rect(0, 0, 13, 40))])
+  first = Caption(Point(10, 10), 10, 6, priority: 1, reach: 5)
+  second = Caption(Point(19, 18), 10, 6, reach: 0)
+  corner = placed(Rect(14, 15, 24, 21), Rect(13, 14, 40, 40))
+  expect scene.place_captions([first, second], gap: 1) == [corner, none]
+  expect scene.place_captions([Caption { ..first, reach: 4 }, second], gap: 1) == [none, corner]
+}
+
+test "a later caption goes in an earlier one's room" {
+  captions = [Caption(Point(25, 30), 10, 50), Caption(Point(10, 40), 20, 10)]
+  expect Scene(chart, [:box(Rect(0, 0, 20, 20))]).place_captions(captions) == [
+    placed(Rect(20, 5, 30, 55), Rect(20, 0, 100, 60)),
+    placed(Rect(0, 35, 20, 45), Rect(0, 20, 100, 60)),
+  ]
+}
+
+test "a padded box may be as large as the largest frame, and a larger one is left out" {
+  scene = Scene(Rect(-far, -far, far, far), [])
+  captions = [
+    Caption(Point(far, far), 2 * far - 10, 2 * far - 10, reach: 1000 * far),
+    Caption(Point(0, 0), 1, 1),
+  ]
+
+  expect scene.place_captions(captions, gap: 5)
+    == [placed(Rect(5 - far, 5 - far, far - 5, far - 5), scene.frame), none]
+
+  expect scene.place_captions(captions, gap: 6) == [none, placed(Rect(0, 0, 1, 1), scene.frame)]
+  expect scene.place_captions(captions, gap: 1000 * far) == [none, none]
+}
+
+test "no size, gap or reach is too large to ask for" {
+  (scene, most) = (Scene(Rect(-far, -far, far, far), []), Int.max_value())
+  caption = Caption(middle, each(0, most), each(0, most))
+  expect scene.place_captions([caption], gap: each(far + 1, most)) == [none]
+  expect scene.place_captions([Caption(middle, most, 1), Caption(middle, 1, most)]) == [none, none]
+  expect scene.place_captions([Caption(middle, 0, 0)], gap: far)[0]?.box == Rect(0, 0, 0, 0)
+  expect scene.place_captions([Caption(middle, 2 * far, 2 * far, reach: most)])[0]?.box
+    == scene.frame
+}
+
+test "a reach is exact from one corner of the coordinates to the other" {
+  scene = Scene(Rect(far - 1, far - 1, far, far), [])
+  caption = Caption(Point(-far, -far), 1, 1)
+
+  // The distance is 2,828,427,123.3.
+  expect scene.place_captions([Caption { ..caption, reach: 2_828_427_123 }]) == [none]
+  expect scene.place_captions([Caption { ..caption, reach: each(2_828_427_124, Int.max_value()) }])
+    == [placed(scene.frame, scene.frame)]
+}
+
+test "a caption with no size is in the way like a point" {
+  captions = [Caption(middle, 0, 0, priority: 1), Caption(middle, 30, 10)]
+  answers = Scene(chart, []).place_captions(captions)
+  expect answers[0]?.box == Rect(50, 30, 50, 30) and answers[1]?.box == Rect(35, 20, 65, 30)
+}
+
+test "no captions get no answers, and a frame with no area leaves each one out" {
+  expect Scene(chart, [:point(middle)]).place_captions([]).is_empty()
+  expect Scene(Rect(0, 0, 100, 0), []).place_captions([Caption(middle, 0, 0)]) == [none]
+}

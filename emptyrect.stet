@@ -80,8 +80,28 @@ pub fn Stops.on(self, side: Side) -> Stop {
 // The room that was picked, and the box inside it where what was asked for goes.
 pub data Placement { room: Rect, box: Rect, stops: Stops }
 
+// What one side of a caption's room rested on at its turn. Obstacles and captions are each given by
+// their positions in their own list, in increasing order.
+pub type CaptionStop = frame | neighbors(obstacles: List<Size>, captions: List<Size>)
+
+pub data CaptionStops {
+  left: CaptionStop,
+  top: CaptionStop,
+  right: CaptionStop,
+  bottom: CaptionStop,
+}
+
+pub fn CaptionStops.on(self, side: Side) -> CaptionStop {
+  match side {
+    :left => @left
+    :top => @top
+    :right => @right
+    :bottom => @bottom
+  }
+}
+
 // A caption's room as it was at its turn, and the box to draw in, without its padding.
-pub data PlacedCaption { room: Rect, box: Rect }
+pub data PlacedCaption { room: Rect, box: Rect, stops: CaptionStops }
 
 // Each segment is covered by boxes that are at most `thickness` thick, so space that's less than
 // that far from it may go unused. For the default, see `grain`.
@@ -212,7 +232,7 @@ pub fn Scene.place_captions(self, captions: [Caption], gap: Length = 0) -> List<
   var answers = List<PlacedCaption?>.filled(captions.size, none)
   for index in turns.turn_order(captions) {
     (room, box) = turns.take_turn(captions[index], gap, @frame, boxes) else continue
-    answers[index] = PlacedCaption { room, box }
+    answers[index] = PlacedCaption { room, box, stops: @stops_among(answers, room) }
     boxes.push(box)
   }
 
@@ -254,6 +274,27 @@ fn Scene.stop(self, room: Rect, side: Side) -> Stop {
   }
 
   :obstacles(stopping)
+}
+
+// The same for a caption's room, given the answers so far.
+fn Scene.stops_among(self, answers: [PlacedCaption?], room: Rect) -> CaptionStops {
+  CaptionStops {
+    left: @stop_among(answers, room, :left),
+    top: @stop_among(answers, room, :top),
+    right: @stop_among(answers, room, :right),
+    bottom: @stop_among(answers, room, :bottom),
+  }
+}
+
+fn Scene.stop_among(self, answers: [PlacedCaption?], room: Rect, side: Side) -> CaptionStop {
+  :obstacles(obstacles) = @stop(room, side) else return :frame
+
+  var captions = List<Size>()
+  for index, answer in answers {
+    if answer is some(placed) and placed.box.stops(room, side) { captions.push(index) }
+  }
+
+  :neighbors(obstacles, captions)
 }
 
 // The boxes that stand in for the obstacles: a box itself, a point as a box with no size, and a

@@ -1,4 +1,4 @@
-import emptyrect { Caption, PlacedCaption, Point, Rect, Scene }
+import emptyrect { Caption, CaptionStop, CaptionStops, PlacedCaption, Point, Rect, Scene }
 
 const chart = Rect(0, 0, 100, 60)
 const middle = Point(50, 30)
@@ -6,49 +6,77 @@ const upper = Rect(0, 0, 100, 30)
 const lower = Rect(0, 30, 100, 60)
 const far = 1_000_000_000
 
-fn placed(box: Rect, room: Rect) -> PlacedCaption? { PlacedCaption { room, box } }
+fn placed(
+  box: Rect,
+  room: Rect,
+  left: CaptionStop = :frame,
+  top: CaptionStop = :frame,
+  right: CaptionStop = :frame,
+  bottom: CaptionStop = :frame,
+) -> PlacedCaption? {
+  PlacedCaption { room, box, stops: CaptionStops { left, top, right, bottom } }
+}
 
 test "three captions that are alike go above their point, below it, and above the first" {
   caption = Caption(middle, 30, 10)
   expect Scene(chart, [:point(middle)]).place_captions([caption, caption, caption], gap: 2) == [
-    placed(Rect(35, 18, 65, 28), upper),
-    placed(Rect(35, 32, 65, 42), lower),
-    placed(Rect(35, 6, 65, 16), Rect(0, 0, 100, 18)),
+    placed(Rect(35, 18, 65, 28), upper, bottom: :neighbors([0], [])),
+    placed(Rect(35, 32, 65, 42), lower, top: :neighbors([0], [])),
+    placed(Rect(35, 6, 65, 16), Rect(0, 0, 100, 18), bottom: :neighbors([], [0])),
   ]
 }
 
 test "the wider caption goes first" {
   captions = [Caption(middle, 20, 10), Caption(middle, 30, 10)]
-  expect Scene(chart, [:point(middle)]).place_captions(captions)
-    == [placed(Rect(40, 30, 60, 40), lower), placed(Rect(35, 20, 65, 30), upper)]
+  expect Scene(chart, [:point(middle)]).place_captions(captions) == [
+    placed(Rect(40, 30, 60, 40), lower, top: :neighbors([0], [1])),
+    placed(Rect(35, 20, 65, 30), upper, bottom: :neighbors([0], [])),
+  ]
 }
 
 test "priority comes before width" {
   captions = [Caption(middle, 20, 10), Caption(middle, 30, 10, priority: -1)]
-  expect Scene(chart, [:point(middle)]).place_captions(captions)
-    == [placed(Rect(40, 20, 60, 30), upper), placed(Rect(35, 30, 65, 40), lower)]
+  expect Scene(chart, [:point(middle)]).place_captions(captions) == [
+    placed(Rect(40, 20, 60, 30), upper, bottom: :neighbors([0], [])),
+    placed(Rect(35, 30, 65, 40), lower, top: :neighbors([0], [0])),
+  ]
 }
 
 test "two captions have one gap between them, in either order" {
   (scene, low, high) = (Scene(chart, []), Caption(Point(50, 32), 20, 10), Caption(middle, 20, 10))
-  expect scene.place_captions([low, high], gap: 3)
-    == [placed(Rect(40, 38, 60, 48), Rect(0, 35, 100, 60)), placed(Rect(40, 25, 60, 35), chart)]
+  expect scene.place_captions([low, high], gap: 3) == [
+    placed(Rect(40, 38, 60, 48), Rect(0, 35, 100, 60), top: :neighbors([], [1])),
+    placed(Rect(40, 25, 60, 35), chart),
+  ]
 
-  expect scene.place_captions([high, low], gap: 3)
-    == [placed(Rect(40, 25, 60, 35), chart), placed(Rect(40, 38, 60, 48), Rect(0, 35, 100, 60))]
+  expect scene.place_captions([high, low], gap: 3) == [
+    placed(Rect(40, 25, 60, 35), chart),
+    placed(Rect(40, 38, 60, 48), Rect(0, 35, 100, 60), top: :neighbors([], [0])),
+  ]
 }
 
 test "the padding keeps clear of a slanted line" {
   scene = Scene(Rect(0, 0, 40, 40), [:segment(Point(0, 40), Point(40, 0))])
-  expect scene.place_captions([Caption(Point(20, 20), 10, 4, reach: 0)], gap: 2)
-    == [placed(Rect(8, 14, 18, 18), Rect(0, 0, 20, 20))]
+  expect scene.place_captions([Caption(Point(20, 20), 10, 4, reach: 0)], gap: 2) == [
+    placed(
+      Rect(8, 14, 18, 18),
+      Rect(0, 0, 20, 20),
+      right: :neighbors([0], []),
+      bottom: :neighbors([0], []),
+    ),
+  ]
 }
 
 test "exactly at the reach is near enough, and a caption that's left out takes no space" {
   scene = Scene(Rect(0, 0, 40, 40), [:box(Rect(0, 0, 40, 14)), :box(Rect(0, 0, 13, 40))])
   first = Caption(Point(10, 10), 10, 6, priority: 1, reach: 5)
   second = Caption(Point(19, 18), 10, 6, reach: 0)
-  corner = placed(Rect(14, 15, 24, 21), Rect(13, 14, 40, 40))
+  corner = placed(
+    Rect(14, 15, 24, 21),
+    Rect(13, 14, 40, 40),
+    left: :neighbors([1], []),
+    top: :neighbors([0], []),
+  )
   expect scene.place_captions([first, second], gap: 1) == [corner, none]
   expect scene.place_captions([Caption { ..first, reach: 4 }, second], gap: 1) == [none, corner]
 }
@@ -56,8 +84,8 @@ test "exactly at the reach is near enough, and a caption that's left out takes n
 test "a later caption goes in an earlier one's room" {
   captions = [Caption(Point(25, 30), 10, 50), Caption(Point(10, 40), 20, 10)]
   expect Scene(chart, [:box(Rect(0, 0, 20, 20))]).place_captions(captions) == [
-    placed(Rect(20, 5, 30, 55), Rect(20, 0, 100, 60)),
-    placed(Rect(0, 35, 20, 45), Rect(0, 20, 100, 60)),
+    placed(Rect(20, 5, 30, 55), Rect(20, 0, 100, 60), left: :neighbors([0], [1])),
+    placed(Rect(0, 35, 20, 45), Rect(0, 20, 100, 60), top: :neighbors([0], [])),
   ]
 }
 
@@ -93,6 +121,23 @@ test "a reach is exact from one corner of the coordinates to the other" {
   expect scene.place_captions([Caption { ..caption, reach: 2_828_427_123 }]) == [none]
   expect scene.place_captions([Caption { ..caption, reach: each(2_828_427_124, Int.max_value()) }])
     == [placed(scene.frame, scene.frame)]
+}
+
+test "a side names captions by their positions and not their turns, and none at its corner" {
+  captions = [
+    Caption(Point(50, 25), 10, 10, priority: 1),
+    Caption(middle, 200, 10, priority: 4),
+    Caption(Point(50, 40), 70, 25),
+    Caption(Point(20, 25), 10, 10, priority: 2),
+    Caption(Point(85, 25), 10, 10, priority: 3),
+  ]
+
+  expect Scene(chart, [:point(Point(80, 45))]).place_captions(captions)[2] == placed(
+    Rect(10, 30, 80, 55),
+    Rect(0, 30, 80, 60),
+    top: :neighbors([], [0, 3]),
+    right: :neighbors([0], []),
+  )
 }
 
 test "a caption with no size is in the way like a point" {

@@ -1,0 +1,127 @@
+// Compares `place_captions` with a slow model that asks `nearest` for one caption at a time, and
+// checks its promises on the answers themselves.
+
+import emptyrect {
+  Caption, CaptionStop, CaptionStops, Obstacle, PlacedCaption, Point, Rect, Scene, Stop,
+}
+import random
+import ../model
+import ./scenes { avoids, random_scene, shuffled }
+
+fn one_by_one(scene: Scene, captions: [Caption], gap: Int) -> List<PlacedCaption?> {
+  order = List.filled_by(captions.size, index => Size(index)).sorted_by(index => {
+    c = captions[index]
+    (-c.priority, -c.width, -c.height, c.anchor.y, c.anchor.x, c.reach else Int.max_value())
+  })
+
+  var answers = List<PlacedCaption?>.filled(captions.size, none)
+  var obstacles = copy scene.obstacles, placed = List<Size>()
+  for index in order {
+    c = captions[index]
+    so_far = Scene(scene.frame, obstacles, scene.thickness)
+    found = so_far.nearest(c.anchor, c.width + 2 * gap, c.height + 2 * gap) else continue
+    padded = found.box
+    across = max(max(padded.left - c.anchor.x, c.anchor.x - padded.right), 0)
+    down = max(max(padded.top - c.anchor.y, c.anchor.y - padded.bottom), 0)
+    if c.reach is some(reach) and across.pow(2) + down.pow(2) > reach.pow(2) { continue }
+
+    answers[index] = PlacedCaption {
+      room: found.room,
+      box: Rect(padded.left + gap, padded.top + gap, padded.right - gap, padded.bottom - gap),
+      stops: CaptionStops {
+        left: split(found.stops.left, scene.obstacles.size, placed),
+        top: split(found.stops.top, scene.obstacles.size, placed),
+        right: split(found.stops.right, scene.obstacles.size, placed),
+        bottom: split(found.stops.bottom, scene.obstacles.size, placed),
+      },
+    }
+
+    obstacles.push(:box(answers[index]?.box else panic("it was just placed")))
+    placed.push(index)
+  }
+
+  answers
+}
+
+// Tells the scene's own obstacles, which come first, from the captions that were added to them.
+fn split(stop: Stop, own: Size, placed: [Size]) -> CaptionStop {
+  :obstacles(indexes) = stop else return :frame
+  captions = indexes.filter(index => index >= own).map(index => placed[index - own])
+  :neighbors(indexes.filter(index => index < own), captions.sorted())
+}
+
+// Up to `most` small captions in and around the frame. Many are alike, or nearly so.
+fn random_captions(seed: u64, frame: Rect, most: Int) -> List<Caption> {
+  var rng = random.new(~seed), captions = List<Caption>()
+  for _ in 0..rng.below(most + 1) {
+    x = frame.left - 2 + rng.below(frame.width() + 5)
+    y = frame.top - 2 + rng.below(frame.height() + 5)
+    reach = if rng.below(2) == 0 { none } else { rng.below(5) }
+    fresh = Caption(Point(x, y), rng.below(4), rng.below(3), rng.below(3) - 1, reach)
+    last = captions.last() else fresh
+    captions.push(match rng.below(6) {
+      0 => last
+      1 => Caption { ..last, reach: fresh.reach }
+      2 => Caption { ..last, anchor: fresh.anchor }
+      else => fresh
+    })
+  }
+
+  captions
+}
+
+// A small scene, with its own thickness half of the time.
+fn small_scene(seed: u64) -> Scene {
+  scene = random_scene(seed)
+  Scene(scene.frame, scene.obstacles, if seed % 2 == 0 { none } else { 3 })
+}
+
+test "captions are placed just as they would be one by one" (seed: u64) {
+  scene = small_scene(seed)
+  captions = random_captions(seed, scene.frame, 12)
+  for gap in 0..3 {
+    expect scene.place_captions(captions, gap) == one_by_one(scene, captions, gap)
+  }
+}
+
+test "a padded box is in the frame, and has no obstacle and no other caption in it" (seed: u64) {
+  scene = small_scene(seed)
+  captions = random_captions(seed, scene.frame, 12)
+  for gap in 0..3 {
+    boxes = scene.place_captions(captions, gap).filter_map(answer => answer?.box)
+    for index, box in boxes {
+      padded = model.padded(model.sides_of(box), gap, gap)
+      expect model.is_in_frame(padded, scene.frame)
+      expect scene.obstacles.all(obstacle => avoids(padded, obstacle))
+      for at, other in boxes { expect at == index or model.avoids_box(padded, other) }
+    }
+  }
+}
+
+// The rooms and boxes of the captions that are just like this one, in the list's order.
+fn places_for(
+  caption: Caption,
+  captions: [Caption],
+  answers: [PlacedCaption?],
+) -> List<(Rect?, Rect?)> {
+  var places = List<(Rect?, Rect?)>()
+  for index, answer in answers {
+    if captions[index] == caption { places.push((answer?.room, answer?.box)) }
+  }
+
+  places
+}
+
+test "reordering the obstacles and the captions changes no room and no box" (seed: u64) {
+  scene = small_scene(seed)
+  captions = random_captions(seed, scene.frame, 12)
+  var rng = random.new(seed), reordered = copy captions
+  rng.shuffle(edit reordered)
+  for gap in 0..3 {
+    answers = scene.place_captions(captions, gap)
+    others = shuffled(scene, seed).place_captions(reordered, gap)
+    for caption in captions {
+      expect places_for(caption, captions, answers) == places_for(caption, reordered, others)
+    }
+  }
+}

@@ -1,8 +1,9 @@
 // Captions that are placed together take turns. This says in what order, and what one gets at its
 // turn.
 
-import ./geometry { Point, Rect, max_coordinate, squared_distance }
+import ./geometry { Point, Rect, max_coordinate }
 import ./goal { Goal, Label }
+import ./nearby
 
 // A size or a distance that's asked for. It may be far more than any frame has.
 pub type Length = Int where it >= 0
@@ -54,14 +55,8 @@ pub fn take_turn(caption: Caption, gap: Length, frame: Rect, boxes: [Rect]) -> (
   if max(max(caption.width, caption.height), gap) > 2 * max_coordinate { return none }
 
   (width, height) = (caption.width + 2 * gap, caption.height + 2 * gap)
-  wanted = Goal.near(Label { anchor: caption.anchor, width, height })
-  room = try wanted.best_room(frame, boxes)
-  padded = wanted.box_in(room)
-  if not caption.reaches(padded) { return none }
+  label = Label { anchor: caption.anchor, width, height }
+  room = try nearby.best_room(label, caption.reach, frame, boxes)
+  padded = Goal.near(label).box_in(room)
   (room, Rect(padded.left + gap, padded.top + gap, padded.right - gap, padded.bottom - gap))
-}
-
-fn Caption.reaches(self, rect: Rect) -> Bool {
-  reach = @reach else return true
-  squared_distance(rect.closest_to(@anchor), @anchor) <= i128(reach) * reach
 }

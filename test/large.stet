@@ -1,7 +1,7 @@
 // Runs large and awkward scenes through each call, checks the answers, and prints the times. Most
 // of these scenes would take minutes if the sweep were quadratic. An argument sets their size.
 
-import emptyrect { Obstacle, Point, Rect, Scene }
+import emptyrect { Caption, Obstacle, Point, Rect, Scene }
 import random
 
 const huge = Rect(0, 0, 1_000_000_000, 1_000_000_000)
@@ -44,7 +44,10 @@ fn run(name: Str, scene: Scene, expected_rooms: Int?) {
     panic("{name}: a square is larger")
   }
 
-  if scene.nearest(Point(0, 0), side, side) is none { panic("{name}: the square doesn't fit") }
+  nearest = scene.nearest(Point(0, 0), side, side) else panic("{name}: the square doesn't fit")
+  if scene.place_captions([Caption(Point(0, 0), side, side)])[0]?.room != nearest.room {
+    panic("{name}: a lone caption isn't in the nearest room")
+  }
 
   // A room's corner is free, so a small box stays there, however many larger rooms are as near.
   room = rooms[rooms.size / 2]

@@ -84,6 +84,27 @@ test "captions are placed just as they would be one by one" (seed: u64) {
   }
 }
 
+// Enough obstacles that a caption's turn can end before it has swept them all.
+fn crowded_scene(seed: u64) -> Scene {
+  var rng = random.new(seed), obstacles = List<Obstacle>()
+  for _ in 0..100 + rng.below(500) {
+    a = Point(rng.below(64) - 2, rng.below(44) - 2)
+    obstacles.push(match rng.below(12) {
+      0 => :box(Rect(a.x, a.y, a.x + rng.below(8), a.y + rng.below(8)))
+      1 => :segment(a, Point(a.x + rng.below(21) - 10, a.y + rng.below(21) - 10))
+      else => :point(a)
+    })
+  }
+
+  Scene(Rect(0, 0, 60, 40), obstacles, thickness: 1 + rng.below(2))
+}
+
+test "captions in a crowd are placed just as they would be one by one" (seed: u64) {
+  (scene, gap) = (crowded_scene(seed), Int(seed % 3))
+  captions = random_captions(seed, scene.frame, 6)
+  expect scene.place_captions(captions, gap) == one_by_one(scene, captions, gap)
+}
+
 test "a padded box is in the frame, and has no obstacle and no other caption in it" (seed: u64) {
   scene = small_scene(seed)
   captions = random_captions(seed, scene.frame, 12)

@@ -1,7 +1,7 @@
-// Draws a chart as SVG on standard output, with its legend and a caption placed where they cover
+// Draws a chart as SVG on standard output, with its legend and captions placed where they cover
 // nothing. What stops each side of the legend's room goes to standard error.
 
-import emptyrect { Obstacle, Point, Rect, Scene, Stop }
+import emptyrect { Caption, Obstacle, PlacedCaption, Point, Rect, Scene, Stop }
 import markup
 
 const frame = Rect(0, 0, 640, 400)
@@ -11,6 +11,17 @@ const readings = [(50, 310), (130, 340), (200, 270), (280, 250), (335, 110), (44
 const peak = Point(335, 110)
 const dot_radius = 5
 
+// Daily readings, which are too close together for each to have its caption in the same place.
+const dailies: List<(Text, Point)> = [
+  ("Mon", Point(120, 205)),
+  ("Tue", Point(145, 190)),
+  ("Wed", Point(170, 200)),
+  ("Thu", Point(195, 175)),
+  ("Fri", Point(220, 185)),
+]
+
+fn dots() -> List<(Int, Int)> { readings + dailies.map(((_, at)) => (Int(at.x), Int(at.y))) }
+
 fn obstacles() -> List<Obstacle> {
   var all: List<Obstacle> = [:box(title)]
   for i in 1..forecast.size {
@@ -19,7 +30,7 @@ fn obstacles() -> List<Obstacle> {
   }
 
   // A point has no size, so a marker that has one is a box.
-  for (x, y) in readings {
+  for (x, y) in dots() {
     all.push(:box(Rect(x - dot_radius, y - dot_radius, x + dot_radius, y + dot_radius)))
   }
 
@@ -34,9 +45,14 @@ fn main() {
   with_legend = Scene(frame, scene.obstacles + [:box(legend.box)])
   caption = with_legend.nearest(peak, 130, 28) else panic("the caption doesn't fit")
 
+  // One call labels all the days, and keeps their captions apart.
+  with_caption = Scene(frame, with_legend.obstacles + [:box(caption.box)])
+  wanted = dailies.map(((_, at)) => Caption(at, 44, 22, reach: 20))
+  days = with_caption.place_captions(wanted, gap: 3)
+
   Log.line("left: {describe(legend.stops.left)}, top: {describe(legend.stops.top)}")
   Log.line("right: {describe(legend.stops.right)}, bottom: {describe(legend.stops.bottom)}")
-  Console.print(picture(legend.room, legend.box, caption.box).text())
+  Console.print(picture(legend.room, legend.box, caption.box, days).text())
 }
 
 fn describe(stop: Stop) -> LogLine {
@@ -46,16 +62,19 @@ fn describe(stop: Stop) -> LogLine {
   }
 }
 
-fn picture(room: Rect, legend: Rect, caption: Rect) -> Html {
+fn picture(room: Rect, legend: Rect, caption: Rect, days: [PlacedCaption?]) -> Html {
   line = forecast.map(((x, y)) => "{x},{y}").join(" ")
   var shapes: List<Html> = [outline(frame, "white"), outline(room, "honeydew")]
-  for (x, y) in readings {
+  for (x, y) in dots() {
     shapes.push("<circle cx='{x}' cy='{y}' r='{dot_radius}' fill='chocolate'/>")
   }
 
   shapes.push(labeled(title, "River level"))
   shapes.push(labeled(legend, "Line: forecast. Dots: readings."))
   shapes.push(labeled(caption, "Spring flood"))
+  for index, day in days {
+    if day is some(placed) { shapes.push(labeled(placed.box, dailies[index].0)) }
+  }
 
   """
     <svg xmlns="http://www.w3.org/2000/svg" width="{frame.width()}" height="{frame.height()}">

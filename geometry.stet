@@ -117,6 +117,28 @@ pub spec fn is_room(rect: Rect, frame: Rect, boxes: [Rect]) -> Bool {
     and rests(rect, :bottom, frame, boxes)
 }
 
+// An empty rectangle can be grown, a side at a time, until it's a room.
+pub spec fn grown_to_a_room(rect: Rect, frame: Rect, boxes: [Rect]) -> Rect {
+  require is_empty(rect, frame, boxes)
+  decreases frame.width() + frame.height() - rect.width() - rect.height()
+
+  claim is_room(result, frame, boxes) and result.contains(rect)
+
+  grown = if not rests(rect, :left, frame, boxes) {
+    Rect { ..rect, left: rect.left - 1 }
+  } else if not rests(rect, :top, frame, boxes) {
+    Rect { ..rect, top: rect.top - 1 }
+  } else if not rests(rect, :right, frame, boxes) {
+    Rect { ..rect, right: rect.right + 1 }
+  } else if not rests(rect, :bottom, frame, boxes) {
+    Rect { ..rect, bottom: rect.bottom + 1 }
+  } else {
+    return rect
+  }
+
+  grown_to_a_room(grown, frame, boxes)
+}
+
 // The point (x / scale, y / scale), which needn't be on the grid. Its numbers have no limit.
 pub spec data Spot { x: Int, y: Int, scale: Int }
 

@@ -1,6 +1,8 @@
 // What a caller wants from a room, and which of two rooms serves that better.
 
-import ./geometry { Point, Rect, is_room, max_coordinate, squared_distance }
+import ./geometry {
+  Point, Rect, grown_to_a_room, is_empty, is_room, max_coordinate, squared_distance,
+}
 import ./sweep { Sweep }
 
 // One term of a ratio. It may be as large as a side of the largest frame.
@@ -112,6 +114,37 @@ pub proof fn Goal.has_one_best(self, a: Rect, b: Rect, frame: Rect, boxes: [Rect
 
   // So they agree in area, top, left and right, which leaves only one place for the bottom.
   prove not @prefers(a, b) and not @prefers(b, a)
+}
+
+// A rectangle serves a label at least as well as any that's inside it.
+proof fn Label.prefers_more_space(self, inner: Rect, outer: Rect) {
+  require inner.has_area(), outer.contains(inner), @fits_in(inner)
+
+  claim outer == inner or Goal.near(self).prefers(outer, inner)
+
+  box = box_around(@anchor, @width, @height, outer)
+  room_shift_is_least(box, outer, @anchor)
+  room_shift_is_least(box, inner, @anchor)
+  prove @squared_shift_in(outer) <= @squared_shift_in(inner)
+  prove outer.has_point(inner.closest_to(@anchor))
+  prove outer == inner or outer.area() > inner.area()
+}
+
+// The best room among a few of the boxes is the best among them all, if the rest keep out of it.
+pub proof fn Label.stays_best(self, room: Rect, frame: Rect, few: [Rect], all: [Rect]) {
+  require every box in few { all.has(box) }
+  require Goal.near(self).is_best(room, frame, few), is_empty(room, frame, all)
+
+  claim Goal.near(self).is_best(room, frame, all)
+
+  prove is_room(room, frame, all)
+  prove every other: Rect {
+    if is_room(other, frame, all) and @fits_in(other) { not Goal.near(self).prefers(other, room) }
+  } by {
+    grown = grown_to_a_room(other, frame, few)
+    @prefers_more_space(other, grown)
+    prove not Goal.near(self).prefers(grown, room)
+  }
 }
 
 // Where to draw what the goal asked for, in a room that serves it.

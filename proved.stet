@@ -2,7 +2,7 @@
 // is only here for its proofs, and the package's users can't import it.
 
 import ./emptyrect { Grain, Obstacle, Placement, Point, Proportion, Rect, Scene, Side, Spot }
-import ./geometry { is_empty, is_room, max_coordinate, rests }
+import ./geometry { grown_to_a_room, is_empty, is_room, max_coordinate, rests }
 import ./goal { Goal, Label, Shape, comes_as_near, holds_as_much, squared_shift }
 import ./sweep { is_in_order }
 
@@ -191,28 +191,6 @@ pub proof fn every_side_rests_on_something(scene: Scene, room: Rect, side: Side)
     prove any box in scene.boxes() { box.intrudes_on(strip) }
     stand_ins_are_faithful(scene, strip)
   }
-}
-
-// An empty rectangle can be grown, a side at a time, until it's a room.
-spec fn grown_to_a_room(rect: Rect, frame: Rect, boxes: [Rect]) -> Rect {
-  require is_empty(rect, frame, boxes)
-  decreases frame.width() + frame.height() - rect.width() - rect.height()
-
-  claim is_room(result, frame, boxes) and result.contains(rect)
-
-  grown = if not rests(rect, :left, frame, boxes) {
-    Rect { ..rect, left: rect.left - 1 }
-  } else if not rests(rect, :top, frame, boxes) {
-    Rect { ..rect, top: rect.top - 1 }
-  } else if not rests(rect, :right, frame, boxes) {
-    Rect { ..rect, right: rect.right + 1 }
-  } else if not rests(rect, :bottom, frame, boxes) {
-    Rect { ..rect, bottom: rect.bottom + 1 }
-  } else {
-    return rect
-  }
-
-  grown_to_a_room(grown, frame, boxes)
 }
 
 // No free space is missed. With the claims below, a pick is the best of all the rectangles that are

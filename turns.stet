@@ -1,9 +1,9 @@
 // Captions that are placed together take turns. This says in what order, and what one gets at its
 // turn.
 
-import ./geometry { Point, Rect, max_coordinate }
+import ./geometry { Point, Rect, is_empty, max_coordinate }
 import ./goal { Goal, Label }
-import ./nearby
+import ./nearby { is_in_reach }
 
 // A size or a distance that's asked for. It may be far more than any frame has.
 pub type Length = Int where it >= 0
@@ -28,14 +28,20 @@ pub fn Caption.new(
 
 // The captions' positions in their list, in the order of their turns.
 pub fn turn_order(captions: [Caption]) -> List<Size> {
+  claim every index: Size { result.has(index) == (index < captions.size) }
+  claim every j in 0..result.size {
+    every i in 0..j { is_earlier(captions, result[i], result[j]) }
+  }
+
   var order = List.filled_by(captions.size, index => Size(index))
   order.sort_with((a, b) => goes_before(captions, a, b))
   order
 }
 
-// Whether the caption at `index` has its turn before the one at `other`.
-pub fn goes_before(captions: [Caption], index: Size, other: Size) -> Bool {
+fn goes_before(captions: [Caption], index: Size, other: Size) -> Bool {
   require index < captions.size, other < captions.size
+
+  claim result == is_earlier(captions, index, other)
 
   (a, b) = (captions[index], captions[other])
   if a.priority != b.priority { return a.priority > b.priority }
@@ -51,6 +57,9 @@ pub fn goes_before(captions: [Caption], index: Size, other: Size) -> Bool {
 // The caption's room among these boxes, and its own box there without the padding, or none if it's
 // left out.
 pub fn take_turn(caption: Caption, gap: Length, frame: Rect, boxes: [Rect]) -> (Rect, Rect)? {
+  claim terminates
+  claim is_outcome(result, caption, gap, frame, boxes)
+
   // No frame is larger than this, and ruling the rest out keeps the padded size from overflowing.
   if max(max(caption.width, caption.height), gap) > 2 * max_coordinate { return none }
 
@@ -59,4 +68,54 @@ pub fn take_turn(caption: Caption, gap: Length, frame: Rect, boxes: [Rect]) -> (
   room = try nearby.best_room(label, caption.reach, frame, boxes)
   padded = Goal.near(label).box_in(room)
   (room, Rect(padded.left + gap, padded.top + gap, padded.right - gap, padded.bottom - gap))
+}
+
+// These say what the rules are, for the claims.
+
+// A caption with a lower rank goes first. Only captions that are alike in everything share one.
+pub spec fn Caption.rank(self) -> (Int, Int, Int, Int, Int, Int) {
+  (-@priority, -@width, -@height, @anchor.y, @anchor.x, @reach else (Int.max_value() + 1))
+}
+
+// Whether the caption at `index` has its turn before the one at `other`.
+pub spec fn is_earlier(captions: [Caption], index: Int, other: Int) -> Bool {
+  a = captions.get(index) else return false
+  b = captions.get(other) else return false
+  a.rank() < b.rank() or (a == b and index < other)
+}
+
+// A box with each side moved out by the gap, or none if that leaves the range of coordinates.
+pub spec fn with_padding(box: Rect, gap: Length) -> Rect? {
+  if min(box.left, box.top) - gap < -max_coordinate { return none }
+  if max(box.right, box.bottom) + gap > max_coordinate { return none }
+  Rect(box.left - gap, box.top - gap, box.right + gap, box.bottom + gap)
+}
+
+// Whether a rectangle holds the caption's padded box, and is within its reach.
+pub spec fn Caption.could_use(self, rect: Rect, gap: Length) -> Bool {
+  rect.width() >= @width + 2 * gap
+    and rect.height() >= @height + 2 * gap
+    and is_in_reach(rect, @anchor, @reach)
+}
+
+// Whether a room and a box, or none, are what a caption should get among these boxes.
+pub spec fn is_outcome(
+  outcome: (Rect, Rect)?,
+  caption: Caption,
+  gap: Length,
+  frame: Rect,
+  boxes: [Rect],
+) -> Bool {
+  (room, box) = outcome else return every rect: Rect {
+    not (is_empty(rect, frame, boxes) and caption.could_use(rect, gap))
+  }
+
+  padded = with_padding(box, gap) else return false
+  wanted =
+    Goal.near(Label { anchor: caption.anchor, width: padded.width(), height: padded.height() })
+  box.width() == caption.width
+    and box.height() == caption.height
+    and wanted.is_best(room, frame, boxes)
+    and padded == wanted.box_in(room)
+    and is_in_reach(room, caption.anchor, caption.reach)
 }

@@ -15,9 +15,9 @@ import ./goal {
   shifts_less, wins_tie,
 }
 import ./sweep
-import ./turns
+import ./turns { is_earlier, is_outcome }
 
-part proofs/emptyrect
+part proofs/captions, proofs/emptyrect
 
 pub const max_coordinate = geometry.max_coordinate
 
@@ -228,12 +228,33 @@ fn Scene.pick(self, wanted: Goal) -> Placement? {
 // `nearest` would put it if the captions that have been placed were obstacles too. The answers are
 // in the list's order, with none for a caption that fits nowhere within its reach.
 pub fn Scene.place_captions(self, captions: [Caption], gap: Length = 0) -> List<PlacedCaption?> {
+  claim terminates
+  claim never panics except ["deep recursion"]
+  claim result.size == captions.size
+  claim @boxes() returns _
+  claim if @boxes() returns own {
+    every index in 0..captions.size { @is_answered(own, captions, gap, result, index) }
+  }
+
   var boxes = @boxes()
   var answers = List<PlacedCaption?>.filled(captions.size, none)
-  for index in turns.turn_order(captions) {
-    (room, box) = turns.take_turn(captions[index], gap, @frame, boxes) else continue
-    answers[index] = PlacedCaption { room, box, stops: @stops_among(answers, room) }
-    boxes.push(box)
+  order = turns.turn_order(captions)
+  spec own = boxes
+  for turn, index in order {
+    invariant answers.size == captions.size
+    invariant every i in 0..turn { @is_answered(own, captions, gap, answers, order[i]) }
+    invariant every i in turn..order.size { answers[order[i]] is none }
+    invariant every box: Rect {
+      boxes.has(box) == (own.has(box) or boxes_of(answers).has(box))
+    }
+
+    spec (before, in_the_way) = (answers, boxes)
+    if turns.take_turn(captions[index], gap, @frame, boxes) is some((room, box)) {
+      answers[index] = PlacedCaption { room, box, stops: @stops_among(answers, room) }
+      boxes.push(box)
+    }
+
+    proof @answers_one_more(own, in_the_way, captions, gap, order, turn, before, answers)
   }
 
   answers
@@ -278,6 +299,8 @@ fn Scene.stop(self, room: Rect, side: Side) -> Stop {
 
 // The same for a caption's room, given the answers so far.
 fn Scene.stops_among(self, answers: [PlacedCaption?], room: Rect) -> CaptionStops {
+  claim every side: Side { @is_stop_among(result.on(side), answers, room, side) }
+
   CaptionStops {
     left: @stop_among(answers, room, :left),
     top: @stop_among(answers, room, :top),
@@ -287,6 +310,8 @@ fn Scene.stops_among(self, answers: [PlacedCaption?], room: Rect) -> CaptionStop
 }
 
 fn Scene.stop_among(self, answers: [PlacedCaption?], room: Rect, side: Side) -> CaptionStop {
+  claim @is_stop_among(result, answers, room, side)
+
   :obstacles(obstacles) = @stop(room, side) else return :frame
 
   var captions = List<Size>()
@@ -346,4 +371,83 @@ fn Obstacle.cover(self, frame: Rect, grain: Grain) -> List<Rect> {
     :box(box) => [box]
     :segment(a, b) => chain.cover(a, b, frame, grain)
   }
+}
+
+// The terms that the claims about captions use.
+
+// Whether the answer at `index` is right, given the scene's own boxes and the earlier answers.
+internal spec fn Scene.is_answered(
+  self,
+  own: [Rect],
+  captions: [Caption],
+  gap: Length,
+  answers: [PlacedCaption?],
+  index: Int,
+) -> Bool {
+  earlier = answers_before(captions, answers, index)
+  0 <= index < min(captions.size, answers.size)
+    and is_outcome(
+      outcome_of(answers[index]),
+      captions[index],
+      gap,
+      @frame,
+      own + boxes_of(earlier),
+    )
+    and @names_its_stops(answers[index], earlier)
+}
+
+// The answers as they were at the turn of the caption at `index`.
+internal spec fn answers_before(
+  captions: [Caption],
+  answers: [PlacedCaption?],
+  index: Int,
+) -> [PlacedCaption?] {
+  claim result.size == answers.size
+  claim every other in 0..answers.size {
+    result[other] == if is_earlier(captions, other, index) { answers[other] } else { none }
+  }
+
+  range_list(0, answers.size)
+    .map(other => if is_earlier(captions, other, index) { answers[other] } else { none })
+}
+
+internal spec fn boxes_of(answers: [PlacedCaption?]) -> [Rect] {
+  claim every box: Rect {
+    result.has(box) == any index in 0..answers.size { answers[index]?.box == box }
+  }
+
+  answers.filter_map(answer => answer?.box)
+}
+
+internal spec fn outcome_of(answer: PlacedCaption?) -> (Rect, Rect)? {
+  placed = answer else return none
+  (placed.room, placed.box)
+}
+
+// Whether each side names the obstacles that `stops` does, and the earlier captions against it.
+internal spec fn Scene.names_its_stops(
+  self,
+  answer: PlacedCaption?,
+  earlier: [PlacedCaption?],
+) -> Bool {
+  placed = answer else return true
+  every side: Side {
+    @is_stop_among(placed.stops.on(side), earlier, placed.room, side)
+  }
+}
+
+spec fn Scene.is_stop_among(
+  self,
+  stop: CaptionStop,
+  answers: [PlacedCaption?],
+  room: Rect,
+  side: Side,
+) -> Bool {
+  :neighbors(obstacles, captions) = stop else return @stop(room, side) == :frame
+  @stop(room, side) == :obstacles(obstacles)
+    and (every i in 1..captions.size { captions[i - 1] < captions[i] })
+    and (every index in captions { index < answers.size })
+    and every index, answer in answers {
+      captions.has(index) == (answer is some(placed) and placed.box.stops(room, side))
+    }
 }

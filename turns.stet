@@ -1,7 +1,7 @@
 // Captions that are placed together take turns. This says in what order, and what one gets at its
 // turn.
 
-import ./geometry { Point, Rect, is_empty, max_coordinate }
+import ./geometry { Point, Rect, is_empty, is_room, max_coordinate }
 import ./goal { Goal, Label }
 import ./nearby { is_in_reach }
 
@@ -28,10 +28,7 @@ pub fn Caption.new(
 
 // The captions' positions in their list, in the order of their turns.
 pub fn turn_order(captions: [Caption]) -> List<Size> {
-  claim every index: Size { result.has(index) == (index < captions.size) }
-  claim every j in 0..result.size {
-    every i in 0..j { is_earlier(captions, result[i], result[j]) }
-  }
+  claim is_turn_order(result, captions)
 
   var order = List.filled_by(captions.size, index => Size(index))
   order.sort_with((a, b) => goes_before(captions, a, b))
@@ -84,6 +81,15 @@ pub spec fn is_earlier(captions: [Caption], index: Int, other: Int) -> Bool {
   a.rank() < b.rank() or (a == b and index < other)
 }
 
+// Whether a list has each caption's position, in the order of their turns.
+pub spec fn is_turn_order(order: [Size], captions: [Caption]) -> Bool {
+  order.size == captions.size
+    and (every index: Size { order.has(index) == (index < captions.size) })
+    and every j in 0..order.size {
+      every i in 0..j { is_earlier(captions, order[i], order[j]) }
+    }
+}
+
 // A box with each side moved out by the gap, or none if that leaves the range of coordinates.
 pub spec fn with_padding(box: Rect, gap: Length) -> Rect? {
   if min(box.left, box.top) - gap < -max_coordinate { return none }
@@ -118,4 +124,21 @@ pub spec fn is_outcome(
     and wanted.is_best(room, frame, boxes)
     and padded == wanted.box_in(room)
     and is_in_reach(room, caption.anchor, caption.reach)
+}
+
+// The order of the boxes doesn't matter.
+pub proof fn same_boxes_same_outcome(
+  outcome: (Rect, Rect)?,
+  caption: Caption,
+  gap: Length,
+  frame: Rect,
+  a: [Rect],
+  b: [Rect],
+) {
+  require is_outcome(outcome, caption, gap, frame, a), every box: Rect { a.has(box) == b.has(box) }
+
+  claim is_outcome(outcome, caption, gap, frame, b)
+
+  prove every rect: Rect { is_empty(rect, frame, a) == is_empty(rect, frame, b) }
+  prove every rect: Rect { is_room(rect, frame, a) == is_room(rect, frame, b) }
 }

@@ -1,10 +1,15 @@
 // The package's promises that compare calls, or that say what a room is in other words. This file
 // is only here for its proofs, and the package's users can't import it.
 
-import ./emptyrect { Grain, Obstacle, Placement, Point, Proportion, Rect, Scene, Side, Spot }
+import ./emptyrect {
+  Caption, Grain, Length, Obstacle, Placement, Point, Proportion, Rect, Scene, Side, Spot,
+  answers_before, boxes_of,
+}
 import ./geometry { grown_to_a_room, is_empty, is_room, max_coordinate, rests }
 import ./goal { Goal, Label, Shape, comes_as_near, holds_as_much, squared_shift }
+import ./nearby { is_in_reach }
 import ./sweep { is_in_order }
+import ./turns { is_earlier, with_padding }
 
 // No part of any obstacle is in a room's interior, even between the grid's points.
 pub proof fn rooms_cover_nothing(scene: Scene, room: Rect, spot: Spot) {
@@ -428,4 +433,99 @@ proof fn has_one_order(a: [Rect], b: [Rect]) {
   claim a == b
 
   if a.size > 0 { has_one_order(a[1..], b[1..]) }
+}
+
+// The rest are about `place_captions`.
+
+// A caption has the size that was asked for. Its padded box is in its room, in the frame and within
+// reach, and has no part of any obstacle in its interior.
+pub proof fn captions_cover_nothing(scene: Scene, captions: [Caption], gap: Length, index: Size) {
+  require index < captions.size
+
+  spec caption = captions[index]
+  claim if scene.place_captions(captions, gap) returns answers and answers[index] is some(placed) {
+    (placed.box.width(), placed.box.height()) == (caption.width, caption.height)
+      and with_padding(placed.box, gap) is some(padded)
+      and placed.room.contains(padded)
+      and scene.frame.contains(padded)
+      and is_in_reach(padded, caption.anchor, caption.reach)
+      and every obstacle in scene.obstacles { not obstacle.enters(padded) }
+  }
+
+  if scene.place_captions(captions, gap) returns answers
+      and scene.boxes() returns own
+      and answers[index] is some(placed)
+      and with_padding(placed.box, gap) is some(padded) {
+    prove scene.is_answered(own, captions, gap, answers, index)
+    prove is_empty(placed.room, scene.frame, own) and placed.room.contains(padded)
+    stand_ins_are_faithful(scene, placed.room)
+    prove every spot: Spot {
+      if padded.surrounds(spot) { placed.room.surrounds(spot) }
+    }
+
+    prove padded.closest_to(caption.anchor) == placed.room.closest_to(caption.anchor)
+  }
+}
+
+// Any two captions are at least the gap apart, across or down, whichever was placed first. So
+// neither's box is in the interior of the other's padded box.
+pub proof fn captions_keep_apart(scene: Scene, captions: [Caption], gap: Length, i: Size, j: Size) {
+  require i < captions.size, j < captions.size, i != j
+
+  claim if scene.place_captions(captions, gap) returns answers
+      and answers[i]?.box is some(a)
+      and answers[j]?.box is some(b) {
+    a.right + gap <= b.left
+      or b.right + gap <= a.left
+      or a.bottom + gap <= b.top
+      or b.bottom + gap <= a.top
+  }
+
+  (first, second) = if is_earlier(captions, i, j) { (i, j) } else { (j, i) }
+  prove is_earlier(captions, first, second)
+  if scene.place_captions(captions, gap) returns answers
+      and scene.boxes() returns own
+      and answers[first] is some(earlier)
+      and answers[second] is some(later) {
+    prove scene.is_answered(own, captions, gap, answers, second)
+    prove answers_before(captions, answers, second)[first] == earlier
+    prove (own + boxes_of(answers_before(captions, answers, second))).has(earlier.box)
+    prove not earlier.box.intrudes_on(later.room)
+  }
+}
+
+// A caption is left out only if each well clear place for its padded box that's within reach had
+// been taken by a caption with an earlier turn.
+pub proof fn no_caption_is_left_out_for_nothing(
+  scene: Scene,
+  captions: [Caption],
+  gap: Length,
+  index: Size,
+  place: Rect,
+) {
+  require index < captions.size, is_well_clear(place, scene)
+
+  spec caption = captions[index]
+
+  require place.width() >= caption.width + 2 * gap, place.height() >= caption.height + 2 * gap
+  require is_in_reach(place, caption.anchor, caption.reach)
+
+  claim if scene.place_captions(captions, gap) returns answers and answers[index] is none {
+    any other in 0..captions.size {
+      is_earlier(captions, other, index)
+        and answers[other] is some(placed)
+        and placed.box.intrudes_on(place)
+    }
+  }
+
+  stand_ins_are_faithful(scene, place)
+  if scene.place_captions(captions, gap) returns answers
+      and scene.boxes() returns own
+      and answers[index] is none {
+    earlier = answers_before(captions, answers, index)
+    prove scene.is_answered(own, captions, gap, answers, index)
+    prove caption.could_use(place, gap)
+    prove not is_empty(place, scene.frame, own + boxes_of(earlier))
+    prove any box in boxes_of(earlier) { box.intrudes_on(place) }
+  }
 }

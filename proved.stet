@@ -2,14 +2,14 @@
 // is only here for its proofs, and the package's users can't import it.
 
 import ./emptyrect {
-  Caption, Grain, Length, Obstacle, Placement, Point, Proportion, Rect, Scene, Side, Spot,
-  answers_before, boxes_of,
+  Caption, Grain, Length, Obstacle, PlacedCaption, Placement, Point, Proportion, Rect, Scene, Side,
+  Spot, answers_before, boxes_of, outcome_of,
 }
 import ./geometry { grown_to_a_room, is_empty, is_room, max_coordinate, rests }
 import ./goal { Goal, Label, Shape, comes_as_near, holds_as_much, squared_shift }
 import ./nearby { is_in_reach }
 import ./sweep { is_in_order }
-import ./turns { is_earlier, with_padding }
+import ./turns { is_earlier, is_outcome, is_turn_order, with_padding }
 
 // No part of any obstacle is in a room's interior, even between the grid's points.
 pub proof fn rooms_cover_nothing(scene: Scene, room: Rect, spot: Spot) {
@@ -527,5 +527,113 @@ pub proof fn no_caption_is_left_out_for_nothing(
     prove caption.could_use(place, gap)
     prove not is_empty(place, scene.frame, own + boxes_of(earlier))
     prove any box in boxes_of(earlier) { box.intrudes_on(place) }
+  }
+}
+
+// However the obstacles and the captions are reordered, each turn goes to a caption that's just the
+// same, and it gets the same room and box. Each caption has exactly one turn.
+pub proof fn order_never_changes_a_caption(
+  a: Scene,
+  b: Scene,
+  a_captions: [Caption],
+  b_captions: [Caption],
+  gap: Length,
+  turn: Size,
+) {
+  require is_reordering(a, b), is_permutation(a_captions, b_captions), turn < a_captions.size
+
+  claim if a.place_captions(a_captions, gap) returns x
+      and b.place_captions(b_captions, gap) returns y
+      and turns.turn_order(a_captions) returns a_order
+      and turns.turn_order(b_captions) returns b_order {
+    spec (i, j) = (a_order[turn], b_order[turn])
+    a_captions[i] == b_captions[j] and outcome_of(x[i]) == outcome_of(y[j])
+  }
+
+  a.shares_its_boxes(b)
+  b.shares_its_boxes(a)
+  if a.place_captions(a_captions, gap) returns x
+      and b.place_captions(b_captions, gap) returns y
+      and a.boxes() returns a_boxes
+      and b.boxes() returns b_boxes
+      and turns.turn_order(a_captions) returns a_order
+      and turns.turn_order(b_captions) returns b_order {
+    turns.a_shuffle_keeps_the_turns(a_captions, b_captions, a_order, b_order)
+    first = Labeling { scene: a, own: a_boxes, captions: a_captions, order: a_order, answers: x }
+    second = Labeling { scene: b, own: b_boxes, captions: b_captions, order: b_order, answers: y }
+    turns_agree(first, second, gap, turn + 1)
+    (i, j) = (a_order[turn], b_order[turn])
+    prove a_order.has(i) and b_order.has(j)
+    prove a_captions[i] == b_captions[j]
+    prove first.outcome_at(turn) == second.outcome_at(turn)
+    prove outcome_of(x[i]) == outcome_of(y[j])
+  }
+}
+
+// One call of `place_captions`, with its scene's own boxes and the order of its turns.
+spec data Labeling {
+  scene: Scene,
+  own: List<Rect>,
+  captions: List<Caption>,
+  order: List<Size>,
+  answers: List<PlacedCaption?>,
+}
+
+spec fn Labeling.is_right(self, gap: Length) -> Bool {
+  is_turn_order(@order, @captions)
+    and @answers.size == @captions.size
+    and every index in 0..@captions.size {
+      @scene.is_answered(@own, @captions, gap, @answers, index)
+    }
+}
+
+spec fn Labeling.outcome_at(self, turn: Int) -> (Rect, Rect)? {
+  outcome_of(try @answers.get(try @order.get(turn)))
+}
+
+// The boxes that are in the way at a turn.
+spec fn Labeling.boxes_at(self, turn: Int, gap: Length) -> [Rect] {
+  require @is_right(gap), 0 <= turn < @order.size
+
+  claim is_outcome(@outcome_at(turn), @captions[@order[turn]], gap, @scene.frame, result)
+  claim every box: Rect {
+    result.has(box) == (@own.has(box) or any past in 0..turn { @outcome_at(past)?.1 == box })
+  }
+
+  earlier = answers_before(@captions, @answers, @order[turn])
+  prove @order.has(@order[turn])
+  prove @scene.is_answered(@own, @captions, gap, @answers, @order[turn])
+  prove every past in 0..turn { @outcome_at(past)?.1 == earlier[@order[past]]?.box }
+  prove every other in 0..earlier.size {
+    if earlier[other] is some(placed) {
+      any past in 0..turn { @outcome_at(past)?.1 == placed.box }
+    }
+  } by {
+    prove @order.has(other)
+    if @order.find(other) is some(past) {
+      prove past < turn and @outcome_at(past)?.1 == earlier[other]?.box
+    }
+  }
+
+  @own + boxes_of(earlier)
+}
+
+// Each turn has the same boxes in its way as the other call's did, so it has the same outcome.
+proof fn turns_agree(a: Labeling, b: Labeling, gap: Length, count: Int) {
+  require a.is_right(gap), b.is_right(gap), a.scene.frame == b.scene.frame
+  require every box: Rect { a.own.has(box) == b.own.has(box) }
+  require 0 <= count <= a.order.size, a.order.size == b.order.size
+  require every turn in 0..count { a.captions[a.order[turn]] == b.captions[b.order[turn]] }
+  decreases count
+
+  claim every turn in 0..count { a.outcome_at(turn) == b.outcome_at(turn) }
+
+  if count > 0 {
+    last = count - 1
+    turns_agree(a, b, gap, last)
+    (caption, frame) = (a.captions[a.order[last]], a.scene.frame)
+    (x, y) = (a.boxes_at(last, gap), b.boxes_at(last, gap))
+    turns.same_boxes_same_outcome(a.outcome_at(last), caption, gap, frame, x, y)
+    turns.has_one_outcome(a.outcome_at(last), b.outcome_at(last), caption, gap, frame, y)
   }
 }

@@ -31,6 +31,7 @@ pub fn turn_order(captions: [Caption]) -> List<Size> {
   claim is_turn_order(result, captions)
 
   var order = List.filled_by(captions.size, index => Size(index))
+  prove identical(order, range_list(0, captions.size))
   order.sort_with((a, b) => goes_before(captions, a, b))
   order
 }
@@ -84,6 +85,7 @@ pub spec fn is_earlier(captions: [Caption], index: Int, other: Int) -> Bool {
 // Whether a list has each caption's position, in the order of their turns.
 pub spec fn is_turn_order(order: [Size], captions: [Caption]) -> Bool {
   order.size == captions.size
+    and is_permutation(order, range_list(0, captions.size))
     and (every index: Size { order.has(index) == (index < captions.size) })
     and every j in 0..order.size {
       every i in 0..j { is_earlier(captions, order[i], order[j]) }
@@ -141,4 +143,62 @@ pub proof fn same_boxes_same_outcome(
 
   prove every rect: Rect { is_empty(rect, frame, a) == is_empty(rect, frame, b) }
   prove every rect: Rect { is_room(rect, frame, a) == is_room(rect, frame, b) }
+}
+
+// A caption has only one outcome among the same boxes.
+pub proof fn has_one_outcome(
+  a: (Rect, Rect)?,
+  b: (Rect, Rect)?,
+  caption: Caption,
+  gap: Length,
+  frame: Rect,
+  boxes: [Rect],
+) {
+  require is_outcome(a, caption, gap, frame, boxes), is_outcome(b, caption, gap, frame, boxes)
+
+  claim a == b
+
+  if a is some((room, _)) {
+    prove is_empty(room, frame, boxes) and caption.could_use(room, gap)
+  }
+
+  if b is some((room, _)) {
+    prove is_empty(room, frame, boxes) and caption.could_use(room, gap)
+  }
+
+  if a is some((room, _)) and b is some((other, _)) {
+    (width, height) = (caption.width + 2 * gap, caption.height + 2 * gap)
+    Goal.near(Label { anchor: caption.anchor, width, height })
+      .has_one_best(room, other, frame, boxes)
+  }
+}
+
+// However a list is shuffled, each turn goes to a caption that's just the same.
+pub proof fn a_shuffle_keeps_the_turns(
+  a: [Caption],
+  b: [Caption],
+  a_order: [Size],
+  b_order: [Size],
+) {
+  require is_permutation(a, b), is_turn_order(a_order, a), is_turn_order(b_order, b)
+
+  claim a.size == b.size and every turn in 0..a.size { a[a_order[turn]] == b[b_order[turn]] }
+
+  (x, y) = (in_turn(a, a_order), in_turn(b, b_order))
+  permutation_transitive(x, a, b)
+  permutation_transitive(x, b, y)
+  permutation_sorted(x, y, (p, q) => p.rank() < q.rank())
+}
+
+spec fn in_turn(captions: [Caption], order: [Size]) -> [Caption] {
+  require is_turn_order(order, captions)
+
+  claim result.size == order.size
+    and every turn in 0..order.size { result[turn] == captions[order[turn]] }
+  claim is_permutation(result, captions)
+
+  positions = range_list(0, captions.size)
+  proof permutation_map(order, positions, index => captions[index])
+  prove identical(positions.map(index => captions[index]), captions)
+  order.map(index => captions[index])
 }

@@ -530,6 +530,67 @@ pub proof fn no_caption_is_left_out_for_nothing(
   }
 }
 
+// A caption gets just what `nearest` gives for its padded size, in a scene that has the earlier
+// captions as obstacles too. It's left out if that's none, or is out of reach.
+pub proof fn a_caption_goes_where_nearest_would(
+  scene: Scene,
+  captions: [Caption],
+  gap: Length,
+  index: Size,
+  at_its_turn: Scene,
+  width: Size,
+  height: Size,
+) {
+  require index < captions.size
+
+  spec caption = captions[index]
+
+  require width == caption.width + 2 * gap, height == caption.height + 2 * gap
+
+  claim if scene.place_captions(captions, gap) returns answers
+      and at_its_turn.adds_to(scene, boxes_of(answers_before(captions, answers, index)))
+      and at_its_turn.nearest(caption.anchor, width, height) returns pick {
+    if pick is some(found) and is_in_reach(found.box, caption.anchor, caption.reach) {
+      answers[index] is some(placed)
+        and placed.room == found.room
+        and with_padding(placed.box, gap) == found.box
+    } else {
+      answers[index] is none
+    }
+  }
+
+  if scene.place_captions(captions, gap) returns answers
+      and at_its_turn.adds_to(scene, boxes_of(answers_before(captions, answers, index)))
+      and at_its_turn.nearest(caption.anchor, width, height) returns pick
+      and scene.boxes() returns own
+      and at_its_turn.boxes() returns all {
+    earlier = boxes_of(answers_before(captions, answers, index))
+    at_its_turn.has_the_added_boxes(scene, earlier)
+    prove scene.is_answered(own, captions, gap, answers, index)
+    turns.same_boxes_same_outcome(
+      outcome_of(answers[index]),
+      caption,
+      gap,
+      scene.frame,
+      own + earlier,
+      all,
+    )
+    wanted = Goal.near(Label { anchor: caption.anchor, width, height })
+    if answers[index] is some(placed) {
+      prove wanted.is_best(placed.room, scene.frame, all)
+      captions_cover_nothing(scene, captions, gap, index)
+      prove pick is not none
+      if pick is some(found) {
+        wanted.has_one_best(placed.room, found.room, scene.frame, all)
+        prove with_padding(placed.box, gap) == found.box
+      }
+    } else if pick is some(found) {
+      prove is_empty(found.room, scene.frame, all) and not caption.could_use(found.room, gap)
+      prove not is_in_reach(found.box, caption.anchor, caption.reach)
+    }
+  }
+}
+
 // However the obstacles and the captions are reordered, each turn goes to a caption that's just the
 // same, and it gets the same room and box. Each caption has exactly one turn.
 pub proof fn order_never_changes_a_caption(

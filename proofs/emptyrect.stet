@@ -28,3 +28,24 @@ internal proof fn Scene.shares_its_boxes(self, other: Scene) {
     if obstacle is :segment(a, b) { chain.cover_ignores_direction(a, b, @frame, @grain()) }
   }
 }
+
+// Whether this scene is `base` with some boxes as obstacles too.
+internal spec fn Scene.adds_to(self, base: Scene, added: [Rect]) -> Bool {
+  @frame == base.frame and @thickness == base.thickness and every obstacle: Obstacle {
+    @obstacles.has(obstacle)
+      == (base.obstacles.has(obstacle) or (obstacle is :box(box) and added.has(box)))
+  }
+}
+
+internal proof fn Scene.has_the_added_boxes(self, base: Scene, added: [Rect]) {
+  require @adds_to(base, added)
+
+  claim if @boxes() returns all and base.boxes() returns own {
+    every box: Rect { all.has(box) == (own.has(box) or added.has(box)) }
+  }
+
+  prove @grain() == base.grain()
+  prove every box in added {
+    @obstacles.has(:box(box)) and Obstacle.box(box).cover(@frame, @grain()).has(box)
+  }
+}

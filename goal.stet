@@ -126,7 +126,6 @@ proof fn Label.prefers_more_space(self, inner: Rect, outer: Rect) {
   room_shift_is_least(box, outer, @anchor)
   room_shift_is_least(box, inner, @anchor)
   prove @squared_shift_in(outer) <= @squared_shift_in(inner)
-  prove outer.has_point(inner.closest_to(@anchor))
   prove outer == inner or outer.area() > inner.area()
 }
 
@@ -137,13 +136,11 @@ pub proof fn Label.stays_best(self, room: Rect, frame: Rect, few: [Rect], all: [
 
   claim Goal.near(self).is_best(room, frame, all)
 
-  prove is_room(room, frame, all)
   prove every other: Rect {
     if is_room(other, frame, all) and @fits_in(other) { not Goal.near(self).prefers(other, room) }
   } by {
     grown = grown_to_a_room(other, frame, few)
     @prefers_more_space(other, grown)
-    prove not Goal.near(self).prefers(grown, room)
   }
 }
 

@@ -23,7 +23,6 @@ pub fn best_room(label: Label, reach: Int?, frame: Rect, boxes: [Rect]) -> Rect?
   var nearest_first = copy boxes, count = min(first_count, boxes.size)
   nearest_first.sort_by_int(box => squared_distance(box.closest_to(label.anchor), label.anchor))
   loop {
-    invariant 0 <= count <= boxes.size
     decreases boxes.size - count
 
     found = Goal.near(label).best_room(frame, copy nearest_first[..count])

@@ -482,15 +482,12 @@ pub proof fn captions_keep_apart(scene: Scene, captions: [Caption], gap: Length,
   }
 
   (first, second) = if is_earlier(captions, i, j) { (i, j) } else { (j, i) }
-  prove is_earlier(captions, first, second)
   if scene.place_captions(captions, gap) returns answers
       and scene.boxes() returns own
       and answers[first] is some(earlier)
       and answers[second] is some(later) {
     prove scene.is_answered(own, captions, gap, answers, second)
-    prove answers_before(captions, answers, second)[first] == earlier
     prove (own + boxes_of(answers_before(captions, answers, second))).has(earlier.box)
-    prove not earlier.box.intrudes_on(later.room)
   }
 }
 
@@ -522,11 +519,11 @@ pub proof fn no_caption_is_left_out_for_nothing(
   if scene.place_captions(captions, gap) returns answers
       and scene.boxes() returns own
       and answers[index] is none {
-    earlier = answers_before(captions, answers, index)
     prove scene.is_answered(own, captions, gap, answers, index)
-    prove caption.could_use(place, gap)
-    prove not is_empty(place, scene.frame, own + boxes_of(earlier))
-    prove any box in boxes_of(earlier) { box.intrudes_on(place) }
+
+    // The place wasn't empty at that turn, and none of the scene's own boxes is in it.
+    earlier = boxes_of(answers_before(captions, answers, index))
+    prove not is_empty(place, scene.frame, own + earlier)
   }
 }
 
@@ -561,12 +558,11 @@ pub proof fn a_caption_goes_where_nearest_would(
 
   if scene.place_captions(captions, gap) returns answers
       and at_its_turn.adds_to(scene, boxes_of(answers_before(captions, answers, index)))
-      and at_its_turn.nearest(caption.anchor, width, height) returns pick
+      and at_its_turn.nearest(caption.anchor, width, height) returns _
       and scene.boxes() returns own
       and at_its_turn.boxes() returns all {
     earlier = boxes_of(answers_before(captions, answers, index))
     at_its_turn.has_the_added_boxes(scene, earlier)
-    prove scene.is_answered(own, captions, gap, answers, index)
     turns.same_boxes_same_outcome(
       outcome_of(answers[index]),
       caption,
@@ -576,18 +572,7 @@ pub proof fn a_caption_goes_where_nearest_would(
       all,
     )
     wanted = Goal.near(Label { anchor: caption.anchor, width, height })
-    if answers[index] is some(placed) {
-      prove wanted.is_best(placed.room, scene.frame, all)
-      captions_cover_nothing(scene, captions, gap, index)
-      prove pick is not none
-      if pick is some(found) {
-        wanted.has_one_best(placed.room, found.room, scene.frame, all)
-        prove with_padding(placed.box, gap) == found.box
-      }
-    } else if pick is some(found) {
-      prove is_empty(found.room, scene.frame, all) and not caption.could_use(found.room, gap)
-      prove not is_in_reach(found.box, caption.anchor, caption.reach)
-    }
+    if answers[index] is some(placed) { prove wanted.is_best(placed.room, scene.frame, all) }
   }
 }
 
@@ -611,6 +596,7 @@ pub proof fn order_never_changes_a_caption(
     a_captions[i] == b_captions[j] and outcome_of(x[i]) == outcome_of(y[j])
   }
 
+  // Both calls start with the same boxes, and then agree one turn at a time.
   a.shares_its_boxes(b)
   b.shares_its_boxes(a)
   if a.place_captions(a_captions, gap) returns x
@@ -625,9 +611,6 @@ pub proof fn order_never_changes_a_caption(
     turns_agree(first, second, gap, turn + 1)
     (i, j) = (a_order[turn], b_order[turn])
     prove a_order.has(i) and b_order.has(j)
-    prove a_captions[i] == b_captions[j]
-    prove first.outcome_at(turn) == second.outcome_at(turn)
-    prove outcome_of(x[i]) == outcome_of(y[j])
   }
 }
 

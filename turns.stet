@@ -141,7 +141,6 @@ pub proof fn same_boxes_same_outcome(
 
   claim is_outcome(outcome, caption, gap, frame, b)
 
-  prove every rect: Rect { is_empty(rect, frame, a) == is_empty(rect, frame, b) }
   prove every rect: Rect { is_room(rect, frame, a) == is_room(rect, frame, b) }
 }
 
@@ -158,18 +157,11 @@ pub proof fn has_one_outcome(
 
   claim a == b
 
-  if a is some((room, _)) {
-    prove is_empty(room, frame, boxes) and caption.could_use(room, gap)
-  }
-
-  if b is some((room, _)) {
-    prove is_empty(room, frame, boxes) and caption.could_use(room, gap)
-  }
-
+  // Each room is the best for the same label, and there's only one best.
   if a is some((room, _)) and b is some((other, _)) {
     (width, height) = (caption.width + 2 * gap, caption.height + 2 * gap)
-    Goal.near(Label { anchor: caption.anchor, width, height })
-      .has_one_best(room, other, frame, boxes)
+    wanted = Goal.near(Label { anchor: caption.anchor, width, height })
+    wanted.has_one_best(room, other, frame, boxes)
   }
 }
 
@@ -186,7 +178,6 @@ pub proof fn a_shuffle_keeps_the_turns(
 
   (x, y) = (in_turn(a, a_order), in_turn(b, b_order))
   permutation_transitive(x, a, b)
-  permutation_transitive(x, b, y)
   permutation_sorted(x, y, (p, q) => p.rank() < q.rank())
 }
 

@@ -35,17 +35,10 @@ proof fn Scene.answers_one_more(
   }
 
   prove every i in 0..turn { @is_answered(own, captions, gap, after, order[i]) } by {
-    prove not is_earlier(captions, index, order[i]) and order[i] != index
     prove identical(
       answers_before(captions, after, order[i]),
       answers_before(captions, before, order[i]),
     )
-  }
-
-  prove every other in 0..captions.size {
-    is_earlier(captions, other, index) or before[other] is none
-  } by {
-    prove order.has(other)
   }
 
   prove identical(answers_before(captions, after, index), before)
@@ -57,5 +50,4 @@ proof fn Scene.answers_one_more(
     boxes,
     own + boxes_of(before),
   )
-  prove @is_answered(own, captions, gap, after, index)
 }

@@ -22,7 +22,8 @@ fn main() {
 }
 ```
 
-demo/main.stet draws a chart as SVG, with a legend and a caption placed on it. To try it, run
+demo/main.stet draws a chart as SVG, with a legend, a caption for its peak, and five more for
+neighboring points. To try it, run
 `stet build demo/main.stet -o tmp/demo && tmp/demo > tmp/chart.svg`.
 
 | Call | What it returns |
@@ -31,6 +32,7 @@ demo/main.stet draws a chart as SVG, with a legend and a caption placed on it. T
 | `largest()` | The room with the greatest area. |
 | `largest_shaped(16, 9)` | The room that holds the biggest box of those proportions. |
 | `nearest(anchor, width, height)` | The nearest room to a point that holds a box of that size. |
+| `place_captions(captions, gap)` | For each caption, a place near its anchor, or none. See below. |
 | `stops(room)` | For each side, `:frame`, or `:obstacles` with their positions in your list. |
 | `boxes()` | The boxes that stand in for the obstacles, including the segments' chains. |
 
@@ -57,6 +59,47 @@ closest parts are equally near to the anchor, the one with the smallest shift wi
   height down, rounded up, as if the frame were drawn on a screen of that size. `scene.grain()` has
   the two numbers. `scene.thickness` is what you passed, or none.
 
+## Many captions
+`place_captions` labels a whole chart in one call, with a gap around each caption. The gap is 0
+unless you give one.
+
+```stet
+import local/emptyrect { Caption, Point, Rect, Scene }
+
+fn main() {
+  (a, b) = (Point(50, 30), Point(60, 30))
+  scene = Scene(Rect(0, 0, 100, 60), [:point(a), :point(b)])
+  captions = [Caption(a, 30, 10), Caption(b, 20, 10, priority: 1), Caption(b, 90, 40, reach: 5)]
+
+  for answer in scene.place_captions(captions, gap: 2) {
+    if answer is some(placed) { Console.print("{placed.box}") } else { Console.print("left out") }
+  }
+
+  // Rect { left: 35, top: 32, right: 65, bottom: 42 }
+  // Rect { left: 50, top: 18, right: 70, bottom: 28 }
+  // left out
+}
+```
+
+- **Turns.** Captions take turns, and one that's placed never moves. The higher `priority` goes
+  first (it's 0 by default), then the wider, the taller, the one with the higher anchor, the one
+  whose anchor is further left, and the shorter `reach`, with no reach last. Captions that are alike
+  in all of those go in your list's order.
+- **Place.** A caption's *padded box* is its box with each side moved out by the gap. That goes
+  where `nearest` would put it if the captions placed so far were obstacles too. Those count without
+  their padding, so two captions have one gap between them and not two. The padding stays in the
+  frame.
+- **Left out.** A caption gets none, and takes no space, if its padded box fits nowhere, or if that
+  box's closest part would be further from the anchor than its `reach`. With no reach, any distance
+  will do. **Taking turns may leave out a caption for which another arrangement has space,** so give
+  the ones that matter most a higher priority.
+- **Answers** are in your list's order. Each has the `box` to draw in, without its padding, and its
+  `room` and `stops` as they were at its turn, so later captions may be in that room too. A side's
+  stop is `:frame` or `:neighbors(obstacles, captions)`, which has their positions in your two
+  lists, in increasing order.
+- **Sizes, the gap and a reach** may be any Int from 0 up. A negative one panics, so for outside
+  data use `Length.of(n)`.
+
 ## Speed
 Each call sweeps the scene afresh. With n boxes and k rooms it takes O((n + k) log n) time, and only
 `rooms()` keeps all k in memory. For scattered points k grows as n log n, but two facing staircases
@@ -70,6 +113,12 @@ they were up to twice as long.
 | 1,000,000 scattered points, 1920 by 1080 | 548,458 | 0.44 s |
 | 100,000 scattered points, a billion a side | 2,317,395 | 1.1 s |
 | 1,000,000 scattered points, a billion a side | 27,782,310 | 20 s |
+
+`place_captions` looks at every box on each turn, but sweeps only as far from the anchor as it has
+to. Among 20,000 scattered points in 1920 by 1080, it placed 200 captions of 20 by 8 in 0.4 s, where
+separate picks took 10 s (test/captions.stet). A caption that fits nowhere, or whose room is far off
+or reaches across the scene, needs a whole sweep, and can take a little longer than a separate pick.
+A `reach` ends a hopeless search early.
 
 ## What's proved
 These are about your points, boxes and segments themselves, for every scene. A rectangle is *well
@@ -106,6 +155,16 @@ segments, that just means empty.
 - **The default loses little,** whatever the frame's proportions. A rectangle in the frame that has
   some area is inside a room if it would still be empty with its sides moved out by a 4096th of the
   frame's width, and its top and bottom by a 4096th of the frame's height.
+- **Captions cover nothing.** Each has the size that you asked for. Its padded box is in the frame
+  and within reach, and has no obstacle and no other caption's box in its interior, whichever was
+  placed first.
+- **A caption goes where `nearest` would put its padded box,** with the captions whose turns came
+  earlier as obstacles too. It's left out only if each well clear place for its padded box that's
+  within reach had one of those in it. A side of its room that isn't on the frame names the
+  obstacles that `stops` does, and exactly the earlier captions whose boxes are against it, in
+  increasing order.
+- **The captions' order doesn't matter.** Reordering your captions or your obstacles never changes a
+  caption's room or box, except that captions that are alike in everything may trade answers.
 - **Each call in the table ends, and doesn't panic,** so no sum overflows and no index is out of
   range.
 
@@ -118,11 +177,12 @@ segments, that just means empty.
   A thickness of 1 finds every fit, for any box that has some area. With a thickness of your own
   that's as large as the frame's shorter side, one segment can block the whole frame.
 - They use the code's own definitions of a few terms, such as a rectangle's width, area and edges,
-  squared distance, and which field of `Stops` is which side. Those are only tested. They also rely
-  on the claims of Stet's standard library.
+  squared distance, and which field of `Stops` or `CaptionStops` is which side. Those are only
+  tested. They also rely on the claims of Stet's standard library.
 
 The tests compare small scenes with a plain model that tries every rectangle and uses no chains. For
 thicker chains, including a large frame's default, they measure the answers against the segments.
+Captions are compared with a model that calls `nearest` for one at a time.
 That a segment is cut the way that makes fewer boxes is only tested, and so is the demo. Times and
 memory are only measured. What's checked at run time is your input: that numbers are in range, and
 that a `Rect`'s sides aren't swapped.

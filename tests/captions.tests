@@ -150,3 +150,11 @@ test "no captions get no answers, and a frame with no area leaves each one out" 
   expect Scene(chart, [:point(middle)]).place_captions([]).is_empty()
   expect Scene(Rect(0, 0, 100, 0), []).place_captions([Caption(middle, 0, 0)]) == [none]
 }
+
+test "the README's example of captions gives what it says" {
+  (a, b) = (Point(50, 30), Point(60, 30))
+  scene = Scene(Rect(0, 0, 100, 60), [:point(a), :point(b)])
+  captions = [Caption(a, 30, 10), Caption(b, 20, 10, priority: 1), Caption(b, 90, 40, reach: 5)]
+  expect scene.place_captions(captions, gap: 2).map(answer => answer?.box)
+    == [Rect(35, 32, 65, 42), Rect(50, 18, 70, 28), none]
+}

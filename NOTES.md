@@ -1,5 +1,14 @@
 # Notes
 
+## Open questions
+- **Should a caption stay where something else now is?** The ticket on last boxes names two cases in
+  which a caption doesn't stay, and neither is that its padded last box has left the frame, or has
+  an obstacle or an earlier caption in it. Staying there would break rule 9, so such a caption is
+  placed as if it had given no last box.
+- **Which goes first, of captions that differ only in their last boxes?** That ticket keeps the
+  turns as they were, which would be the list's order, and that would break rule 11. So among those
+  alone, the ones that can stay go first, as rule 12 needs, and otherwise their last boxes decide.
+
 ## Rules that must always hold
 1. A rectangle that I'm given covers none of my points, boxes or segments, and stays in my frame.
 2. It can't grow: each of its sides rests on an obstacle or on the frame.
@@ -16,6 +25,10 @@
     reach.
 11. Reordering my obstacles or my captions never changes a caption's room or box, except that
     captions that are alike in everything may trade answers.
+12. If I ask again with the same scene, gap and captions, and each that was placed gives the box that
+    it just got, then every box is the same, and the same captions are left out.
+13. A call in which no caption gives a last box has the answers and the speed that it had before
+    there were last boxes.
 
 ## Other rules
 - Nearness is measured by the straight line from the anchor to a rectangle's closest part.
@@ -48,3 +61,9 @@
   later ones, like a line or a point.
 - A side of a caption's room names only captions that had been placed by its turn, and is stopped by
   their boxes and not by their padding.
+- A caption stays only if a room holds its padded last box at its turn. So a thicker chain counts as
+  its segment here too, and a padded box with no area doesn't stay inside an obstacle.
+- A last box holds no space before its caption's turn, so an earlier caption may take its place.
+- In rule 11, a last box is part of "everything", even one that its caption can't stay in.
+- Rule 12 holds whether a caption that was left out gives its old last box again or gives none. It's
+  about boxes, so a room and its stops may differ the second time.

@@ -8,7 +8,7 @@ import ./sweep { Sweep }
 // One term of a ratio. It may be as large as a side of the largest frame.
 pub type Proportion = Int where 1 <= it <= 2 * max_coordinate
 
-pub type Goal = largest | shaped(Shape) | near(Label)
+pub type Goal = largest | shaped(Shape) | near(Label) | holding(Rect)
 
 pub data Shape { width: Proportion, height: Proportion }
 
@@ -38,7 +38,8 @@ pub fn Goal.score(self, room: Rect) -> Int? {
     :shaped(shape) => shape.scale_in(room)
     :near(label) if label.fits_in(room) =>
       -squared_distance(room.closest_to(label.anchor), label.anchor)
-    :near(_) => none
+    :holding(box) if room.contains(box) => room.area()
+    :near(_) | :holding(_) => none
   }
 }
 
@@ -116,28 +117,31 @@ pub proof fn Goal.has_one_best(self, a: Rect, b: Rect, frame: Rect, boxes: [Rect
   prove not @prefers(a, b) and not @prefers(b, a)
 }
 
-// A rectangle serves a label at least as well as any that's inside it.
-proof fn Label.prefers_more_space(self, inner: Rect, outer: Rect) {
-  require inner.has_area(), outer.contains(inner), @fits_in(inner)
+// A rectangle serves a goal at least as well as any that's inside it.
+proof fn Goal.prefers_more_space(self, inner: Rect, outer: Rect) {
+  require inner.has_area(), outer.contains(inner), @score(inner) is not none
 
-  claim outer == inner or Goal.near(self).prefers(outer, inner)
+  claim outer == inner or @prefers(outer, inner)
 
-  box = box_around(@anchor, @width, @height, outer)
-  room_shift_is_least(box, outer, @anchor)
-  room_shift_is_least(box, inner, @anchor)
-  prove @squared_shift_in(outer) <= @squared_shift_in(inner)
+  if self is :near(label) {
+    box = box_around(label.anchor, label.width, label.height, outer)
+    room_shift_is_least(box, outer, label.anchor)
+    room_shift_is_least(box, inner, label.anchor)
+    prove label.squared_shift_in(outer) <= label.squared_shift_in(inner)
+  }
+
   prove outer == inner or outer.area() > inner.area()
 }
 
 // The best room among a few of the boxes is the best among them all, if the rest keep out of it.
-pub proof fn Label.stays_best(self, room: Rect, frame: Rect, few: [Rect], all: [Rect]) {
+pub proof fn Goal.stays_best(self, room: Rect, frame: Rect, few: [Rect], all: [Rect]) {
   require every box in few { all.has(box) }
-  require Goal.near(self).is_best(room, frame, few), is_empty(room, frame, all)
+  require @is_best(room, frame, few), is_empty(room, frame, all)
 
-  claim Goal.near(self).is_best(room, frame, all)
+  claim @is_best(room, frame, all)
 
   prove every other: Rect {
-    if is_room(other, frame, all) and @fits_in(other) { not Goal.near(self).prefers(other, room) }
+    if is_room(other, frame, all) and @score(other) is not none { not @prefers(other, room) }
   } by {
     grown = grown_to_a_room(other, frame, few)
     @prefers_more_space(other, grown)
@@ -153,6 +157,7 @@ pub fn Goal.box_in(self, room: Rect) -> Rect {
     :largest => result == room
     :shaped(shape) => is_shaped_to_fit(result, room, shape.width, shape.height)
     :near(label) => is_centered(result, room, label.anchor.x, label.anchor.y)
+    :holding(box) => result == box
   }
 
   match self {
@@ -163,6 +168,7 @@ pub fn Goal.box_in(self, room: Rect) -> Rect {
       box_around(center, scale / shape.height, scale / shape.width, room)
     }
     :near(label) => box_around(label.anchor, label.width, label.height, room)
+    :holding(box) => box
   }
 }
 

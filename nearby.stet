@@ -1,6 +1,6 @@
-// Finds a label's best room by sweeping only the boxes that are near its anchor.
+// Finds a caption's best room by sweeping only the boxes that are near where it belongs.
 //
-// Leaving boxes out only makes rooms larger, and a larger room serves a label better. So if none of
+// Leaving boxes out only makes rooms larger, and a larger room serves a goal better. So if none of
 // the boxes that were left out intrudes on the room that's found, it's the best among them all.
 
 import ./geometry { Point, Rect, grown_to_a_room, is_empty, is_room, squared_distance }
@@ -17,18 +17,46 @@ pub fn best_room(label: Label, reach: Int?, frame: Rect, boxes: [Rect]) -> Rect?
   claim if result is some(room) {
     Goal.near(label).is_best(room, frame, boxes) and is_in_reach(room, label.anchor, reach)
   } else {
-    has_no_place(label, reach, frame, boxes)
+    has_no_place(Goal.near(label), label.anchor, reach, frame, boxes)
+  }
+
+  search(:near(label), label.anchor, reach, frame, boxes)
+}
+
+// The largest room that holds `held`, or none if no room does.
+pub fn room_holding(held: Rect, frame: Rect, boxes: [Rect]) -> Rect? {
+  claim terminates
+  claim if result is some(room) {
+    Goal.holding(held).is_best(room, frame, boxes)
+  } else {
+    every rect: Rect { not (is_empty(rect, frame, boxes) and rect.contains(held)) }
+  }
+
+  middle = Point((held.left + held.right) / 2, (held.top + held.bottom) / 2)
+  search(:holding(held), middle, none, frame, boxes)
+}
+
+// Sweeps more and more of the boxes, starting with the nearest to `anchor`.
+fn search(wanted: Goal, anchor: Point, reach: Int?, frame: Rect, boxes: [Rect]) -> Rect? {
+  // Only if nearness comes first does a best room that's out of reach rule out the others.
+  proved require reach is none or (wanted is :near(label) and label.anchor == anchor)
+
+  claim terminates
+  claim if result is some(room) {
+    wanted.is_best(room, frame, boxes) and is_in_reach(room, anchor, reach)
+  } else {
+    has_no_place(wanted, anchor, reach, frame, boxes)
   }
 
   var nearest_first = copy boxes, count = min(first_count, boxes.size)
-  nearest_first.sort_by_int(box => squared_distance(box.closest_to(label.anchor), label.anchor))
+  nearest_first.sort_by_int(box => squared_distance(box.closest_to(anchor), anchor))
   loop {
     decreases boxes.size - count
 
-    found = Goal.near(label).best_room(frame, copy nearest_first[..count])
-    proof a_few_can_settle_it(found, label, reach, frame, nearest_first[..count], boxes)
+    found = wanted.best_room(frame, copy nearest_first[..count])
+    proof a_few_can_settle_it(found, wanted, anchor, reach, frame, nearest_first[..count], boxes)
     room = try found
-    if not is_within(reach, room, label.anchor) { return none }
+    if not is_within(reach, room, anchor) { return none }
     intruder = nearest_first[count..].find_where(box => box.intrudes_on(room)) else return room
 
     // Skipping to the end keeps all the partial sweeps together to about a third of a full one.
@@ -52,13 +80,17 @@ pub spec fn is_in_reach(rect: Rect, anchor: Point, reach: Int?) -> Bool {
   }
 }
 
-// Whether each empty rectangle that holds the label is out of reach.
-pub spec fn has_no_place(label: Label, reach: Int?, frame: Rect, boxes: [Rect]) -> Bool {
+// Whether each empty rectangle that serves the goal is out of reach.
+pub spec fn has_no_place(
+  wanted: Goal,
+  anchor: Point,
+  reach: Int?,
+  frame: Rect,
+  boxes: [Rect],
+) -> Bool {
   every rect: Rect {
-    if is_empty(rect, frame, boxes)
-        and rect.width() >= label.width
-        and rect.height() >= label.height {
-      not is_in_reach(rect, label.anchor, reach)
+    if is_empty(rect, frame, boxes) and wanted.score(rect) is not none {
+      not is_in_reach(rect, anchor, reach)
     }
   }
 }
@@ -66,14 +98,14 @@ pub spec fn has_no_place(label: Label, reach: Int?, frame: Rect, boxes: [Rect]) 
 // What a sweep of a few of the boxes shows about them all.
 proof fn a_few_can_settle_it(
   found: Rect?,
-  label: Label,
+  wanted: Goal,
+  anchor: Point,
   reach: Int?,
   frame: Rect,
   few: [Rect],
   all: [Rect],
 ) {
-  spec wanted = Goal.near(label)
-
+  require reach is none or (wanted is :near(label) and label.anchor == anchor)
   require every box in few { all.has(box) }
   require if found is some(room) {
     wanted.is_best(room, frame, few)
@@ -83,22 +115,22 @@ proof fn a_few_can_settle_it(
     }
   }
 
-  claim if found is some(room) and is_in_reach(room, label.anchor, reach) {
+  claim if found is some(room) and is_in_reach(room, anchor, reach) {
     if is_empty(room, frame, all) { wanted.is_best(room, frame, all) }
   } else {
-    has_no_place(label, reach, frame, all)
+    has_no_place(wanted, anchor, reach, frame, all)
   }
 
-  if found is some(room) and is_empty(room, frame, all) { label.stays_best(room, frame, few, all) }
+  if found is some(room) and is_empty(room, frame, all) { wanted.stays_best(room, frame, few, all) }
   prove every rect: Rect {
     if is_empty(rect, frame, all)
         and wanted.score(rect) is not none
-        and is_in_reach(rect, label.anchor, reach) {
-      found is some(room) and is_in_reach(room, label.anchor, reach)
+        and is_in_reach(rect, anchor, reach) {
+      found is some(room) and is_in_reach(room, anchor, reach)
     }
   } by {
     grown = grown_to_a_room(rect, frame, few)
-    prove is_within(reach, grown, label.anchor)
-    prove found is some(room) and is_within(reach, room, label.anchor)
+    prove is_within(reach, grown, anchor)
+    prove found is some(room) and is_within(reach, room, anchor)
   }
 }

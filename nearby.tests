@@ -15,3 +15,19 @@ test "the furthest box of all can still cut a room short, or leave it too small"
   expect best_room(Label { anchor, width: 2, height: 2 }, 0, frame, boxes) == Rect(500, 0, 1990, 4)
   expect best_room(Label { anchor, width: 1491, height: 2 }, none, frame, boxes) is none
 }
+
+test "a box's room is the largest that holds it, and not the largest of all" {
+  (chart, dot) = (Rect(0, 0, 100, 60), Rect(60, 40, 60, 40))
+  expect room_holding(Rect(70, 5, 90, 15), chart, [dot]) == Rect(0, 0, 100, 40)
+  expect room_holding(Rect(70, 45, 90, 55), chart, [dot]) == Rect(60, 0, 100, 60)
+  expect room_holding(Rect(50, 35, 70, 45), chart, [dot]) is none
+  expect room_holding(Rect(90, 5, 101, 15), chart, [dot]) is none
+}
+
+test "the furthest box of all can still cut a held box's room short, or be in the box" {
+  // The heap is just above the middle of each box, and the line is far to the right.
+  heap = List.filled(each(31, 32, 33, 128, 129, 1000), Rect(1000, 0, 1000, 1))
+  boxes = heap + [Rect(1990, 0, 1990, 4)]
+  expect room_holding(Rect(900, 1, 1100, 3), frame, boxes) == Rect(0, 1, 1990, 4)
+  expect room_holding(Rect(10, 1, 1991, 3), frame, boxes) is none
+}

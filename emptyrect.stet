@@ -224,9 +224,10 @@ fn Scene.pick(self, wanted: Goal) -> Placement? {
   Placement { room, box: wanted.box_in(room), stops: @stops(room) }
 }
 
-// Places the captions in turn, each with `gap` clear around it. A caption's padded box goes where
-// `nearest` would put it if the captions that have been placed were obstacles too. The answers are
-// in the list's order, with none for a caption that fits nowhere within its reach.
+// Places the captions in turn, each with `gap` clear around it. A caption stays in its last box if
+// that's the right size, within reach and still free. Otherwise its padded box goes where `nearest`
+// would put it if the captions that have been placed were obstacles too. The answers are in the
+// list's order, with none for a caption that fits nowhere within its reach.
 pub fn Scene.place_captions(self, captions: [Caption], gap: Length = 0) -> List<PlacedCaption?> {
   claim terminates
   claim never panics except ["deep recursion"]
@@ -249,7 +250,8 @@ pub fn Scene.place_captions(self, captions: [Caption], gap: Length = 0) -> List<
     }
 
     spec (before, in_the_way) = (answers, boxes)
-    if turns.take_turn(captions[index], gap, @frame, boxes) is some((room, box)) {
+    stay = turns.try_to_stay(captions[index], gap, @frame, boxes)
+    if (stay else turns.take_turn(captions[index], gap, @frame, boxes)) is some((room, box)) {
       answers[index] = PlacedCaption { room, box, stops: @stops_among(answers, room) }
       boxes.push(box)
     }

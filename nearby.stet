@@ -65,7 +65,7 @@ fn search(wanted: Goal, anchor: Point, reach: Int?, frame: Rect, boxes: [Rect]) 
   }
 }
 
-fn is_within(reach: Int?, rect: Rect, anchor: Point) -> Bool {
+pub fn is_within(reach: Int?, rect: Rect, anchor: Point) -> Bool {
   claim result == is_in_reach(rect, anchor, reach)
 
   limit = reach else return true

@@ -14,6 +14,8 @@ pub data Caption {
   height: Length,
   priority: Int = 0,
   reach: Length? = none,  // With none, any distance from the anchor will do.
+  // Where it was drawn last time, without padding. It stays there if it can.
+  last_box: Rect? = none,
 }
 
 pub fn Caption.new(
@@ -22,8 +24,9 @@ pub fn Caption.new(
   height: Length,
   priority: Int = 0,
   reach: Length? = none,
+  last_box: Rect? = none,
 ) -> Caption {
-  Caption { anchor, width, height, priority, reach }
+  Caption { anchor, width, height, priority, reach, last_box }
 }
 
 // The captions' positions in their list, in the order of their turns.
@@ -50,6 +53,23 @@ fn goes_before(captions: [Caption], index: Size, other: Size) -> Bool {
   reach = a.reach else return false
   other_reach = b.reach else return true
   reach < other_reach
+}
+
+// The caption's room among these boxes and its last box, or none if it can't stay there.
+pub fn try_to_stay(caption: Caption, gap: Length, frame: Rect, boxes: [Rect]) -> (Rect, Rect)? {
+  claim terminates
+
+  last = try caption.last_box
+  if last.width() != caption.width or last.height() != caption.height { return none }
+
+  // This comes before the padding is added, which could otherwise leave the range of coordinates.
+  if gap > min(last.left - frame.left, frame.right - last.right) { return none }
+  if gap > min(last.top - frame.top, frame.bottom - last.bottom) { return none }
+
+  padded = Rect(last.left - gap, last.top - gap, last.right + gap, last.bottom + gap)
+  if not nearby.is_within(caption.reach, padded, caption.anchor) { return none }
+  room = try nearby.room_holding(padded, frame, boxes)
+  (room, last)
 }
 
 // The caption's room among these boxes, and its own box there without the padding, or none if it's

@@ -1,12 +1,12 @@
 import emptyrect { Caption, CaptionStop, CaptionStops, PlacedCaption, Point, Rect, Scene }
 
-const chart = Rect(0, 0, 100, 60)
-const middle = Point(50, 30)
-const upper = Rect(0, 0, 100, 30)
-const lower = Rect(0, 30, 100, 60)
-const far = 1_000_000_000
+pub const chart = Rect(0, 0, 100, 60)
+pub const middle = Point(50, 30)
+pub const upper = Rect(0, 0, 100, 30)
+pub const lower = Rect(0, 30, 100, 60)
+pub const far = 1_000_000_000
 
-fn placed(
+pub fn placed(
   box: Rect,
   room: Rect,
   left: CaptionStop = :frame,

@@ -1,0 +1,115 @@
+// Captions that give the box that they were drawn in last time.
+
+import emptyrect { Caption, Obstacle, Point, Rect, Scene }
+import ./captions { chart, far, lower, middle, placed, upper }
+
+test "a caption stays below its point, though it would go above" {
+  (scene, last) = (Scene(chart, [:point(middle)]), Rect(35, 32, 65, 42))
+  expect scene.place_captions([Caption(middle, 30, 10, last_box: last)], gap: 2)
+    == [placed(last, lower, top: :neighbors([0], []))]
+
+  expect scene.place_captions([Caption(middle, 30, 10)], gap: 2)[0]?.box == Rect(35, 18, 65, 28)
+}
+
+test "a caption whose size has changed doesn't stay" {
+  (scene, last) = (Scene(chart, [:point(middle)]), Rect(35, 32, 65, 42))
+  expect scene.place_captions([Caption(middle, 32, 10, last_box: last)], gap: 2)
+    == [placed(Rect(34, 18, 66, 28), upper, bottom: :neighbors([0], []))]
+
+  expect scene.place_captions([Caption(middle, 30, 8, last_box: last)], gap: 2)[0]?.box
+    == Rect(35, 20, 65, 28)
+}
+
+test "a caption stays until its padded box is out of reach" {
+  (scene, last) = (Scene(chart, []), Rect(40, 30, 60, 40))
+  caption = Caption(Point(65, 46), 20, 10, last_box: last)
+  expect scene.place_captions([Caption { ..caption, reach: 5 }], gap: 2) == [placed(last, chart)]
+  expect scene.place_captions([Caption { ..caption, reach: 4 }], gap: 2)
+    == [placed(Rect(55, 41, 75, 51), chart)]
+}
+
+test "a caption stays in the largest room that holds it, and then in the wider" {
+  (last, aside) = (Rect(5, 5, 25, 15), Point(60, 30))
+  expect Scene(chart, [:point(aside)]).place_captions([Caption(aside, 20, 10, last_box: last)])
+    == [placed(last, Rect(0, 0, 60, 60), right: :neighbors([0], []))]
+
+  expect Scene(chart, [:point(middle)]).place_captions([Caption(middle, 20, 10, last_box: last)])
+    == [placed(last, upper, bottom: :neighbors([0], []))]
+}
+
+test "a new caption goes beside one that stays" {
+  last = Rect(35, 22, 65, 32)
+  captions = [Caption(middle, 20, 10), Caption(middle, 30, 10, last_box: last)]
+  expect Scene(chart, []).place_captions(captions, gap: 3) == [
+    placed(Rect(40, 35, 60, 45), Rect(0, 32, 100, 60), top: :neighbors([], [1])),
+    placed(last, chart),
+  ]
+}
+
+test "a caption that stays waits for its turn" {
+  last = Rect(40, 45, 60, 55)
+  captions = [Caption(middle, 20, 10, last_box: last), Caption(middle, 30, 10)]
+  expect Scene(chart, []).place_captions(captions, gap: 3) == [
+    placed(last, Rect(0, 35, 100, 60), top: :neighbors([], [1])),
+    placed(Rect(35, 25, 65, 35), chart),
+  ]
+}
+
+test "a caption stays beside a slanted line" {
+  scene = Scene(Rect(0, 0, 40, 40), [:segment(Point(0, 40), Point(40, 0))])
+  last = Rect(22, 22, 32, 26)
+  expect scene.place_captions([Caption(Point(20, 20), 10, 4, reach: 0, last_box: last)], gap: 2)
+    == [placed(last, Rect(20, 20, 40, 40), left: :neighbors([0], []), top: :neighbors([0], []))]
+}
+
+test "a caption stays in the opposite corner of the largest frame, if that's within reach" {
+  (scene, last) =
+    (Scene(Rect(-far, -far, far, far), []), Rect(5 - far, 5 - far, 15 - far, 15 - far))
+  caption = Caption(Point(far, far), 10, 10, last_box: last)
+  distant = Caption { ..caption, reach: each(none, 1000 * far, Int.max_value()) }
+  expect scene.place_captions([distant], gap: 5) == [placed(last, scene.frame)]
+  expect scene.place_captions([Caption { ..caption, reach: 2 * far }], gap: 5)
+    == [placed(Rect(far - 15, far - 15, far - 5, far - 5), scene.frame)]
+
+  // A larger gap takes the padded box past the range of coordinates.
+  expect scene.place_captions([distant], gap: 6)
+    == [placed(Rect(far - 16, far - 16, far - 6, far - 6), scene.frame)]
+
+  expect scene.place_captions([distant], gap: Int.max_value()) == [none]
+}
+
+test "a caption doesn't stay where an obstacle has come into its box or its padding" {
+  newcomer: Obstacle = each(
+    :point(Point(20, 10)),
+    :point(Point(31, 10)),
+    :box(Rect(0, 16, 9, 20)),
+    :segment(Point(25, 20), Point(40, 10)),
+  )
+
+  caption = Caption(middle, 20, 10, last_box: Rect(10, 5, 30, 15))
+  expect Scene(chart, [newcomer]).place_captions([caption], gap: 2)[0]?.box == Rect(40, 25, 60, 35)
+}
+
+test "a caption doesn't stay where its padding would leave the frame" {
+  (left, top) = each((1, 2), (2, 1), (79, 48), (78, 49), (200, 200))
+  caption = Caption(middle, 20, 10, last_box: Rect(left, top, left + 20, top + 10))
+  expect Scene(chart, []).place_captions([caption], gap: 2) == [placed(Rect(40, 25, 60, 35), chart)]
+}
+
+test "a caption doesn't stay within the gap of one that went earlier" {
+  (scene, wider, last) = (Scene(chart, []), Caption(middle, 30, 10), Rect(10, 37, 30, 47))
+  clear = Caption(middle, 20, 10, last_box: last)
+  crowded = Caption(middle, 20, 10, last_box: Rect(13, 37, 33, 47))
+  expect scene.place_captions([clear, wider], gap: 3)[0]?.box == last
+  expect scene.place_captions([crowded, wider], gap: 3)
+    == scene.place_captions([Caption(middle, 20, 10), wider], gap: 3)
+}
+
+test "a caption with no size stays on an obstacle's side, but not inside it" {
+  (scene, on_side) = (Scene(chart, [:box(upper)]), Rect(10, 30, 10, 30))
+  expect scene.place_captions([Caption(middle, 0, 0, last_box: on_side)])
+    == [placed(on_side, lower, top: :neighbors([0], []))]
+
+  expect scene.place_captions([Caption(middle, 0, 0, last_box: Rect(10, 29, 10, 29))])[0]?.box
+    == Rect(50, 30, 50, 30)
+}

@@ -15,7 +15,7 @@ import ./goal {
   shifts_less, wins_tie,
 }
 import ./sweep
-import ./turns { is_earlier, is_outcome }
+import ./turns { are_twins, is_earlier, is_outcome }
 
 part proofs/captions, proofs/emptyrect
 
@@ -240,6 +240,7 @@ pub fn Scene.place_captions(self, captions: [Caption], gap: Length = 0) -> List<
   var boxes = @boxes()
   var answers = List<PlacedCaption?>.filled(captions.size, none)
   order = turns.turn_order(captions)
+  var asked = 0  // How many of the captions in `order` have been asked to stay.
   spec own = boxes
   for turn, index in order {
     invariant answers.size == captions.size
@@ -249,9 +250,20 @@ pub fn Scene.place_captions(self, captions: [Caption], gap: Length = 0) -> List<
       boxes.has(box) == (own.has(box) or boxes_of(answers).has(box))
     }
 
+    // All of a caption's twins are asked to stay before any is placed afresh. Otherwise one that
+    // was left out last time could take the place that another has just got.
+    while order.get(asked) is some(twin) and are_twins(captions[twin], captions[index]) {
+      if turns.try_to_stay(captions[twin], gap, @frame, boxes) is some((room, box)) {
+        answers[twin] = PlacedCaption { room, box, stops: @stops_among(answers, room) }
+        boxes.push(box)
+      }
+
+      asked += 1
+    }
+
     spec (before, in_the_way) = (answers, boxes)
-    stay = turns.try_to_stay(captions[index], gap, @frame, boxes)
-    if (stay else turns.take_turn(captions[index], gap, @frame, boxes)) is some((room, box)) {
+    if answers[index] is none
+        and turns.take_turn(captions[index], gap, @frame, boxes) is some((room, box)) {
       answers[index] = PlacedCaption { room, box, stops: @stops_among(answers, room) }
       boxes.push(box)
     }

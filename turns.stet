@@ -29,7 +29,11 @@ pub fn Caption.new(
   Caption { anchor, width, height, priority, reach, last_box }
 }
 
-// The captions' positions in their list, in the order of their turns.
+// Whether two captions differ at most in their last boxes.
+pub fn are_twins(a: Caption, b: Caption) -> Bool { Caption { ..a, last_box: b.last_box } == b }
+
+// The captions' positions in their list, in the order of their turns. Twins are next to each other
+// here, and `place_captions` lets those that stay go ahead of the rest.
 pub fn turn_order(captions: [Caption]) -> List<Size> {
   claim is_turn_order(result, captions)
 
@@ -49,10 +53,16 @@ fn goes_before(captions: [Caption], index: Size, other: Size) -> Bool {
   if a.width != b.width { return a.width > b.width }
   if a.height != b.height { return a.height > b.height }
   if a.anchor != b.anchor { return (a.anchor.y, a.anchor.x) < (b.anchor.y, b.anchor.x) }
-  if a.reach == b.reach { return index < other }
-  reach = a.reach else return false
-  other_reach = b.reach else return true
-  reach < other_reach
+  if a.reach != b.reach {
+    reach = a.reach else return false
+    other_reach = b.reach else return true
+    return reach < other_reach
+  }
+
+  if a.last_box == b.last_box { return index < other }
+  x = a.last_box else return false
+  y = b.last_box else return true
+  (x.top, x.left, x.right, x.bottom) < (y.top, y.left, y.right, y.bottom)
 }
 
 // The caption's room among these boxes and its last box, or none if it can't stay there.

@@ -32,3 +32,20 @@ test "the most extreme priorities and reaches keep their order" {
 
   expect turn_order(captions) == [4, 3, 2, 1, 0]
 }
+
+test "last boxes settle only what every other rule leaves tied" {
+  plain = Caption(Point(0, 0), 1, 1, reach: 9)
+  in_order: List<Caption> = [
+    Caption { ..plain, reach: 8 },
+    Caption { ..plain, last_box: Rect(5, 1, 9, 9) },
+    Caption { ..plain, last_box: Rect(3, 2, 8, 8) },
+    Caption { ..plain, last_box: Rect(4, 2, 6, 7) },
+    Caption { ..plain, last_box: Rect(4, 2, 7, 5) },
+    Caption { ..plain, last_box: Rect(4, 2, 7, 6) },
+    plain,
+    Caption { ..plain, reach: none, last_box: Rect(0, 0, 1, 1) },
+  ]
+
+  expect turn_order(in_order) == [0, 1, 2, 3, 4, 5, 6, 7]
+  expect turn_order(in_order.reversed()) == [7, 6, 5, 4, 3, 2, 1, 0]
+}

@@ -113,3 +113,34 @@ test "a caption with no size stays on an obstacle's side, but not inside it" {
   expect scene.place_captions([Caption(middle, 0, 0, last_box: Rect(10, 29, 10, 29))])[0]?.box
     == Rect(50, 30, 50, 30)
 }
+
+// Twins are captions that differ at most in their last boxes.
+
+test "a caption that stays goes before its twin that gives no last box, in either order" {
+  (scene, last) = (Scene(chart, []), Rect(40, 22, 60, 32))
+  (fresh, staying) = (Caption(middle, 20, 10), Caption(middle, 20, 10, last_box: last))
+  below = placed(Rect(40, 32, 60, 42), Rect(0, 32, 100, 60), top: :neighbors([], [1]))
+  expect scene.place_captions([fresh, staying]) == [below, placed(last, chart)]
+  expect scene.place_captions([staying, fresh]).map(answer => answer?.box) == [last, below?.box]
+}
+
+test "of twins whose last boxes overlap, the higher stays, in either order" {
+  (scene, high, low) = (Scene(chart, []), Rect(5, 5, 25, 15), Rect(0, 10, 20, 20))
+  (a, b) = (Caption(middle, 20, 10, last_box: high), Caption(middle, 20, 10, last_box: low))
+  expect scene.place_captions([a, b]).map(answer => answer?.box) == [high, Rect(40, 25, 60, 35)]
+  expect scene.place_captions([b, a]).map(answer => answer?.box) == [Rect(40, 25, 60, 35), high]
+}
+
+test "a caption that was left out doesn't take its twin's new box the next time" {
+  // There's space for only one, and both last boxes are above it, in the obstacle.
+  (scene, only) = (Scene(Rect(0, 0, 20, 30), [:box(Rect(0, 0, 20, 20))]), Rect(0, 20, 20, 30))
+  winner = Caption(Point(10, 25), 20, 10, last_box: Rect(0, 0, 20, 10))
+  loser = Caption { ..winner, last_box: Rect(0, 5, 20, 15) }
+  expect scene.place_captions([loser, winner]).map(answer => answer?.box) == [none, only]
+
+  again = [
+    Caption { ..loser, last_box: each(loser.last_box, none) },
+    Caption { ..winner, last_box: only },
+  ]
+  expect scene.place_captions(again).map(answer => answer?.box) == [none, only]
+}

@@ -1,5 +1,6 @@
 // Labels 200 of 20,000 scattered points. One call has to give the rooms and the boxes that separate
-// picks do, in at most a quarter of their time.
+// picks do, in at most a quarter of their time. Asked again with those boxes, it has to keep them
+// all, within the same limit.
 
 import emptyrect { Caption, Obstacle, Point, Rect, Scene }
 import random
@@ -29,5 +30,18 @@ fn main() {
   Console.print("200 captions: {together.ms()} ms in one call, {apart.ms()} ms one by one")
   if together * 4 > apart {
     panic("one call took over a quarter of the time of separate picks")
+  }
+
+  again = List.filled_by(200, i => Caption { ..captions[i], last_box: answers[i]?.box })
+  restart = Clock.monotonic()
+  kept = scene.place_captions(again)
+  staying = Clock.monotonic() - restart
+  Console.print("200 captions that stay: {staying.ms()} ms")
+  if kept.map(answer => answer?.box) != answers.map(answer => answer?.box) {
+    panic("a caption moved when nothing had changed")
+  }
+
+  if staying * 4 > apart {
+    panic("staying took over a quarter of the time of separate picks")
   }
 }

@@ -9,7 +9,7 @@ pub module
 must only panic explicitly
 
 import ./chain
-import ./geometry { is_room, lies_on }
+import ./geometry { is_empty, is_room, lies_on }
 import ./goal {
   Goal, Label, Shape, comes_as_near, holds_as_much, is_centered, is_shaped_to_fit, shifts_as_little,
   shifts_less, wins_tie,
@@ -234,7 +234,9 @@ pub fn Scene.place_captions(self, captions: [Caption], gap: Length = 0) -> List<
   claim result.size == captions.size
   claim @boxes() returns _
   claim if @boxes() returns own {
-    every index in 0..captions.size { @is_answered(own, captions, gap, result, index) }
+    every index in 0..captions.size {
+      every to_stay: Bool { @is_answered(own, captions, gap, result, index, to_stay) }
+    }
   }
 
   var boxes = @boxes()
@@ -243,21 +245,23 @@ pub fn Scene.place_captions(self, captions: [Caption], gap: Length = 0) -> List<
   var asked = 0  // How many of the captions in `order` have been asked to stay.
   spec own = boxes
   for turn, index in order {
-    invariant answers.size == captions.size
-    invariant every i in 0..turn { @is_answered(own, captions, gap, answers, order[i]) }
-    invariant every i in turn..order.size { answers[order[i]] is none }
-    invariant every box: Rect {
-      boxes.has(box) == (own.has(box) or boxes_of(answers).has(box))
-    }
+    invariant @has_reached(own, boxes, captions, gap, order, asked, turn, answers)
 
     // All of a caption's twins are asked to stay before any is placed afresh. Otherwise one that
     // was left out last time could take the place that another has just got.
     while order.get(asked) is some(twin) and are_twins(captions[twin], captions[index]) {
+      invariant @has_reached(own, boxes, captions, gap, order, asked, turn, answers)
+      decreases order.size - asked
+
+      spec (before, in_the_way) = (answers, boxes)
       if turns.try_to_stay(captions[twin], gap, @frame, boxes) is some((room, box)) {
         answers[twin] = PlacedCaption { room, box, stops: @stops_among(answers, room) }
         boxes.push(box)
       }
 
+      proof @asks_one_more(
+        own, in_the_way, boxes, captions, gap, order, asked, turn, before, answers,
+      )
       asked += 1
     }
 
@@ -268,7 +272,9 @@ pub fn Scene.place_captions(self, captions: [Caption], gap: Length = 0) -> List<
       boxes.push(box)
     }
 
-    proof @answers_one_more(own, in_the_way, captions, gap, order, turn, before, answers)
+    proof @answers_one_more(
+      own, in_the_way, boxes, captions, gap, order, asked, turn, before, answers,
+    )
   }
 
   answers
@@ -389,7 +395,9 @@ fn Obstacle.cover(self, frame: Rect, grain: Grain) -> List<Rect> {
 
 // The terms that the claims about captions use.
 
-// Whether the answer at `index` is right, given the scene's own boxes and the earlier answers.
+// Whether what the caption at `index` got is right, given the scene's own boxes and the earlier
+// answers. With `to_stay`, that's when it was asked to stay, and otherwise when it was placed
+// afresh.
 internal spec fn Scene.is_answered(
   self,
   own: [Rect],
@@ -397,32 +405,63 @@ internal spec fn Scene.is_answered(
   gap: Length,
   answers: [PlacedCaption?],
   index: Int,
+  to_stay: Bool,
 ) -> Bool {
-  earlier = answers_before(captions, answers, index)
-  0 <= index < min(captions.size, answers.size)
-    and is_outcome(
-      outcome_of(answers[index]),
-      captions[index],
-      gap,
-      @frame,
-      own + boxes_of(earlier),
-    )
-    and @names_its_stops(answers[index], earlier)
+  if not (0 <= index < min(captions.size, answers.size)) { return false }
+  stayed = has_stayed(captions, answers, index)
+  if stayed and not to_stay { return true }
+
+  answer = if stayed == to_stay { answers[index] } else { none }
+  earlier = answers_before(captions, answers, index, to_stay)
+  is_outcome(outcome_of(answer), captions[index], to_stay, gap, @frame, own + boxes_of(earlier))
+    and @names_its_stops(answer, earlier)
 }
 
-// The answers as they were at the turn of the caption at `index`.
+internal spec fn has_stayed(captions: [Caption], answers: [PlacedCaption?], index: Int) -> Bool {
+  0 <= index < min(captions.size, answers.size)
+    and answers[index] is some(placed)
+    and captions[index].last_box == placed.box
+}
+
+// Whether the caption at `other` has had its turn when the one at `index` is asked to stay, or else
+// when it's placed afresh.
+internal spec fn has_gone_before(
+  captions: [Caption],
+  answers: [PlacedCaption?],
+  other: Int,
+  index: Int,
+  to_stay: Bool,
+) -> Bool {
+  a = captions.get(other) else return false
+  b = captions.get(index) else return false
+  stayed = has_stayed(captions, answers, other)
+  if a.rank() == b.rank() and stayed != to_stay {
+    stayed
+  } else {
+    is_earlier(captions, other, index)
+  }
+}
+
+// The answers as they were at that moment.
 internal spec fn answers_before(
   captions: [Caption],
   answers: [PlacedCaption?],
   index: Int,
+  to_stay: Bool,
 ) -> [PlacedCaption?] {
   claim result.size == answers.size
   claim every other in 0..answers.size {
-    result[other] == if is_earlier(captions, other, index) { answers[other] } else { none }
+    result[other]
+      == if has_gone_before(captions, answers, other, index, to_stay) {
+        answers[other]
+      } else {
+        none
+      }
   }
 
-  range_list(0, answers.size)
-    .map(other => if is_earlier(captions, other, index) { answers[other] } else { none })
+  range_list(0, answers.size).map(other => {
+    if has_gone_before(captions, answers, other, index, to_stay) { answers[other] } else { none }
+  })
 }
 
 internal spec fn boxes_of(answers: [PlacedCaption?]) -> [Rect] {

@@ -3,7 +3,7 @@
 
 import ./emptyrect {
   Caption, Grain, Length, Obstacle, PlacedCaption, Placement, Point, Proportion, Rect, Scene, Side,
-  Spot, answers_before, boxes_of, outcome_of,
+  Spot, answers_before, boxes_of, has_gone_before, has_stayed, outcome_of,
 }
 import ./geometry { grown_to_a_room, is_empty, is_room, max_coordinate, rests }
 import ./goal { Goal, Label, Shape, comes_as_near, holds_as_much, squared_shift }
@@ -437,6 +437,69 @@ proof fn has_one_order(a: [Rect], b: [Rect]) {
 
 // The rest are about `place_captions`.
 
+// Whether each answer is right, as `place_captions` claims.
+spec fn are_right(
+  scene: Scene,
+  own: [Rect],
+  captions: [Caption],
+  gap: Length,
+  answers: [PlacedCaption?],
+) -> Bool {
+  answers.size == captions.size and every index in 0..captions.size {
+    every to_stay: Bool {
+      scene.is_answered(own, captions, gap, answers, index, to_stay)
+    }
+  }
+}
+
+// Whether the caption at `other` had its turn before the one at `index`.
+spec fn went_before(
+  captions: [Caption],
+  answers: [PlacedCaption?],
+  other: Int,
+  index: Int,
+) -> Bool {
+  has_gone_before(captions, answers, other, index, has_stayed(captions, answers, index))
+}
+
+// Whether or not a caption stayed, its room avoids the scene's boxes and the earlier captions.
+proof fn is_in_its_room(
+  scene: Scene,
+  own: [Rect],
+  captions: [Caption],
+  gap: Length,
+  answers: [PlacedCaption?],
+  index: Int,
+) {
+  require are_right(scene, own, captions, gap, answers), 0 <= index < captions.size
+
+  spec caption = captions[index]
+  claim if answers[index] is some(placed) {
+    (placed.box.width(), placed.box.height()) == (caption.width, caption.height)
+      and with_padding(placed.box, gap) is some(padded)
+      and placed.room.contains(padded)
+      and is_in_reach(padded, caption.anchor, caption.reach)
+      and is_empty(placed.room, scene.frame, own)
+      and every other in 0..captions.size {
+        if went_before(captions, answers, other, index) and answers[other] is some(earlier) {
+          not earlier.box.intrudes_on(placed.room)
+        }
+      }
+  }
+
+  if answers[index] is some(placed) {
+    stayed = has_stayed(captions, answers, index)
+    boxes = own + boxes_of(answers_before(captions, answers, index, stayed))
+    prove scene.is_answered(own, captions, gap, answers, index, stayed)
+    turns.an_outcome_is_in_a_room(placed.room, placed.box, caption, stayed, gap, scene.frame, boxes)
+    prove every other in 0..captions.size {
+      if went_before(captions, answers, other, index) and answers[other] is some(earlier) {
+        boxes.has(earlier.box)
+      }
+    }
+  }
+}
+
 // A caption has the size that was asked for. Its padded box is in its room, in the frame and within
 // reach, and has no part of any obstacle in its interior.
 pub proof fn captions_cover_nothing(scene: Scene, captions: [Caption], gap: Length, index: Size) {
@@ -456,14 +519,12 @@ pub proof fn captions_cover_nothing(scene: Scene, captions: [Caption], gap: Leng
       and scene.boxes() returns own
       and answers[index] is some(placed)
       and with_padding(placed.box, gap) is some(padded) {
-    prove scene.is_answered(own, captions, gap, answers, index)
+    is_in_its_room(scene, own, captions, gap, answers, index)
     prove is_empty(placed.room, scene.frame, own) and placed.room.contains(padded)
     stand_ins_are_faithful(scene, placed.room)
     prove every spot: Spot {
       if padded.surrounds(spot) { placed.room.surrounds(spot) }
     }
-
-    prove padded.closest_to(caption.anchor) == placed.room.closest_to(caption.anchor)
   }
 }
 
@@ -481,13 +542,10 @@ pub proof fn captions_keep_apart(scene: Scene, captions: [Caption], gap: Length,
       or b.bottom + gap <= a.top
   }
 
-  (first, second) = if is_earlier(captions, i, j) { (i, j) } else { (j, i) }
-  if scene.place_captions(captions, gap) returns answers
-      and scene.boxes() returns own
-      and answers[first] is some(earlier)
-      and answers[second] is some(later) {
-    prove scene.is_answered(own, captions, gap, answers, second)
-    prove (own + boxes_of(answers_before(captions, answers, second))).has(earlier.box)
+  if scene.place_captions(captions, gap) returns answers and scene.boxes() returns own {
+    prove went_before(captions, answers, i, j) or went_before(captions, answers, j, i)
+    is_in_its_room(scene, own, captions, gap, answers, i)
+    is_in_its_room(scene, own, captions, gap, answers, j)
   }
 }
 
@@ -509,7 +567,7 @@ pub proof fn no_caption_is_left_out_for_nothing(
 
   claim if scene.place_captions(captions, gap) returns answers and answers[index] is none {
     any other in 0..captions.size {
-      is_earlier(captions, other, index)
+      went_before(captions, answers, other, index)
         and answers[other] is some(placed)
         and placed.box.intrudes_on(place)
     }
@@ -519,16 +577,16 @@ pub proof fn no_caption_is_left_out_for_nothing(
   if scene.place_captions(captions, gap) returns answers
       and scene.boxes() returns own
       and answers[index] is none {
-    prove scene.is_answered(own, captions, gap, answers, index)
+    prove scene.is_answered(own, captions, gap, answers, index, false)
 
     // The place wasn't empty at that turn, and none of the scene's own boxes is in it.
-    earlier = boxes_of(answers_before(captions, answers, index))
+    earlier = boxes_of(answers_before(captions, answers, index, false))
     prove not is_empty(place, scene.frame, own + earlier)
   }
 }
 
-// A caption gets just what `nearest` gives for its padded size, in a scene that has the earlier
-// captions as obstacles too. It's left out if that's none, or is out of reach.
+// A caption that doesn't stay gets just what `nearest` gives for its padded size, in a scene that
+// has the earlier captions as obstacles too. It's left out if that's none, or is out of reach.
 pub proof fn a_caption_goes_where_nearest_would(
   scene: Scene,
   captions: [Caption],
@@ -545,7 +603,8 @@ pub proof fn a_caption_goes_where_nearest_would(
   require width == caption.width + 2 * gap, height == caption.height + 2 * gap
 
   claim if scene.place_captions(captions, gap) returns answers
-      and at_its_turn.adds_to(scene, boxes_of(answers_before(captions, answers, index)))
+      and not has_stayed(captions, answers, index)
+      and at_its_turn.adds_to(scene, boxes_of(answers_before(captions, answers, index, false)))
       and at_its_turn.nearest(caption.anchor, width, height) returns pick {
     if pick is some(found) and is_in_reach(found.box, caption.anchor, caption.reach) {
       answers[index] is some(placed)
@@ -557,15 +616,17 @@ pub proof fn a_caption_goes_where_nearest_would(
   }
 
   if scene.place_captions(captions, gap) returns answers
-      and at_its_turn.adds_to(scene, boxes_of(answers_before(captions, answers, index)))
+      and not has_stayed(captions, answers, index)
+      and at_its_turn.adds_to(scene, boxes_of(answers_before(captions, answers, index, false)))
       and at_its_turn.nearest(caption.anchor, width, height) returns _
       and scene.boxes() returns own
       and at_its_turn.boxes() returns all {
-    earlier = boxes_of(answers_before(captions, answers, index))
+    earlier = boxes_of(answers_before(captions, answers, index, false))
     at_its_turn.has_the_added_boxes(scene, earlier)
     turns.same_boxes_same_outcome(
       outcome_of(answers[index]),
       caption,
+      false,
       gap,
       scene.frame,
       own + earlier,
@@ -576,8 +637,9 @@ pub proof fn a_caption_goes_where_nearest_would(
   }
 }
 
-// However the obstacles and the captions are reordered, each turn goes to a caption that's just the
-// same, and it gets the same room and box. Each caption has exactly one turn.
+// However the obstacles and the captions are reordered, each place in `turn_order` has a caption
+// that's just the same, and it gets the same room and box. Each caption has exactly one place
+// there.
 pub proof fn order_never_changes_a_caption(
   a: Scene,
   b: Scene,
@@ -608,7 +670,8 @@ pub proof fn order_never_changes_a_caption(
     turns.a_shuffle_keeps_the_turns(a_captions, b_captions, a_order, b_order)
     first = Labeling { scene: a, own: a_boxes, captions: a_captions, order: a_order, answers: x }
     second = Labeling { scene: b, own: b_boxes, captions: b_captions, order: b_order, answers: y }
-    turns_agree(first, second, gap, turn + 1)
+    stays_agree(first, second, gap, a_order.size)
+    fresh_places_agree(first, second, gap, turn + 1)
     (i, j) = (a_order[turn], b_order[turn])
     prove a_order.has(i) and b_order.has(j)
   }
@@ -625,59 +688,142 @@ spec data Labeling {
 
 spec fn Labeling.is_right(self, gap: Length) -> Bool {
   is_turn_order(@order, @captions)
-    and @answers.size == @captions.size
-    and every index in 0..@captions.size {
-      @scene.is_answered(@own, @captions, gap, @answers, index)
-    }
+    and (every turn in 0..@order.size { @order[turn] < @captions.size })
+    and are_right(@scene, @own, @captions, gap, @answers)
 }
 
 spec fn Labeling.outcome_at(self, turn: Int) -> (Rect, Rect)? {
   outcome_of(try @answers.get(try @order.get(turn)))
 }
 
-// The boxes that are in the way at a turn.
-spec fn Labeling.boxes_at(self, turn: Int, gap: Length) -> [Rect] {
+spec fn Labeling.stayed_at(self, turn: Int) -> Bool {
+  @order.get(turn) is some(index) and has_stayed(@captions, @answers, index)
+}
+
+// What a caption got when it was asked to stay.
+spec fn Labeling.stay_at(self, turn: Int) -> (Rect, Rect)? {
+  if @stayed_at(turn) { @outcome_at(turn) } else { none }
+}
+
+spec fn Labeling.caption_at(self, turn: Int) -> Caption? { @captions.get(try @order.get(turn)) }
+
+spec fn Labeling.are_twins_at(self, turn: Int, other: Int) -> Bool {
+  @caption_at(turn) is some(a) and @caption_at(other) is some(b) and a.rank() == b.rank()
+}
+
+// The box of the caption at `past`, if it's there when the one at `turn` is asked to stay, or else
+// when it's placed afresh.
+spec fn Labeling.box_before(self, past: Int, turn: Int, to_stay: Bool) -> Rect? {
+  stayed = @stayed_at(past)
+  is_there = if @are_twins_at(past, turn) and stayed != to_stay { stayed } else { past < turn }
+  if is_there { @outcome_at(past)?.1 } else { none }
+}
+
+// The boxes that are in the way at that moment.
+spec fn Labeling.boxes_at(self, turn: Int, to_stay: Bool, gap: Length) -> [Rect] {
   require @is_right(gap), 0 <= turn < @order.size
 
-  claim is_outcome(@outcome_at(turn), @captions[@order[turn]], gap, @scene.frame, result)
-  claim every box: Rect {
-    result.has(box) == (@own.has(box) or any past in 0..turn { @outcome_at(past)?.1 == box })
+  spec caption = @captions[@order[turn]]
+  claim if to_stay {
+    is_outcome(@stay_at(turn), caption, true, gap, @scene.frame, result)
   }
 
-  earlier = answers_before(@captions, @answers, @order[turn])
-  prove @order.has(@order[turn])
-  prove @scene.is_answered(@own, @captions, gap, @answers, @order[turn])
-  prove every past in 0..turn { @outcome_at(past)?.1 == earlier[@order[past]]?.box }
+  claim if not to_stay and not @stayed_at(turn) {
+    is_outcome(@outcome_at(turn), caption, false, gap, @scene.frame, result)
+  }
+
+  claim every box: Rect {
+    result.has(box)
+      == (@own.has(box) or any past in 0..@order.size { @box_before(past, turn, to_stay) == box })
+  }
+
+  earlier = answers_before(@captions, @answers, @order[turn], to_stay)
+  prove @scene.is_answered(@own, @captions, gap, @answers, @order[turn], to_stay)
+  prove every past in 0..@order.size {
+    is_earlier(@captions, @order[past], @order[turn]) == (past < turn)
+  }
+
+  prove every past in 0..@order.size {
+    @box_before(past, turn, to_stay) == earlier[@order[past]]?.box
+  }
+
   prove every other in 0..earlier.size {
     if earlier[other] is some(placed) {
-      any past in 0..turn { @outcome_at(past)?.1 == placed.box }
+      any past in 0..@order.size { @box_before(past, turn, to_stay) == placed.box }
     }
   } by {
     prove @order.has(other)
     if @order.find(other) is some(past) {
-      prove past < turn and @outcome_at(past)?.1 == earlier[other]?.box
+      prove @box_before(past, turn, to_stay) == earlier[other]?.box
     }
   }
 
   @own + boxes_of(earlier)
 }
 
-// Each turn has the same boxes in its way as the other call's did, so it has the same outcome.
-proof fn turns_agree(a: Labeling, b: Labeling, gap: Length, count: Int) {
-  require a.is_right(gap), b.is_right(gap), a.scene.frame == b.scene.frame
-  require every box: Rect { a.own.has(box) == b.own.has(box) }
-  require 0 <= count <= a.order.size, a.order.size == b.order.size
-  require every turn in 0..count { a.captions[a.order[turn]] == b.captions[b.order[turn]] }
+// Whether two calls have the same boxes to start with, and the same captions in the same order.
+spec fn are_alike(a: Labeling, b: Labeling, gap: Length) -> Bool {
+  a.is_right(gap)
+    and b.is_right(gap)
+    and a.scene.frame == b.scene.frame
+    and (every box: Rect { a.own.has(box) == b.own.has(box) })
+    and a.order.size == b.order.size
+    and every turn in 0..a.order.size { a.captions[a.order[turn]] == b.captions[b.order[turn]] }
+}
+
+// A caption that has the same boxes in its way as in the other call has the same outcome.
+proof fn a_turn_agrees(a: Labeling, b: Labeling, gap: Length, turn: Int, to_stay: Bool) {
+  require are_alike(a, b, gap), 0 <= turn < a.order.size
+  require to_stay or not (a.stayed_at(turn) or b.stayed_at(turn))
+  require every past in 0..a.order.size {
+    a.box_before(past, turn, to_stay) == b.box_before(past, turn, to_stay)
+  }
+
+  spec first = if to_stay { a.stay_at(turn) } else { a.outcome_at(turn) }
+  spec second = if to_stay { b.stay_at(turn) } else { b.outcome_at(turn) }
+  claim first == second
+
+  (caption, frame) = (a.captions[a.order[turn]], a.scene.frame)
+  (x, y) = (a.boxes_at(turn, to_stay, gap), b.boxes_at(turn, to_stay, gap))
+  turns.same_boxes_same_outcome(first, caption, to_stay, gap, frame, x, y)
+  turns.has_one_outcome(first, second, caption, to_stay, gap, frame, y)
+}
+
+// The same captions stay in both calls, in the same rooms.
+proof fn stays_agree(a: Labeling, b: Labeling, gap: Length, count: Int) {
+  require are_alike(a, b, gap), 0 <= count <= a.order.size
+  decreases count
+
+  claim every turn in 0..count { a.stay_at(turn) == b.stay_at(turn) }
+
+  if count > 0 {
+    last = count - 1
+    stays_agree(a, b, gap, last)
+    prove every past in 0..a.order.size {
+      a.box_before(past, last, true) == b.box_before(past, last, true)
+    } by {
+      if past < last and not a.are_twins_at(past, last) { fresh_places_agree(a, b, gap, past + 1) }
+    }
+
+    a_turn_agrees(a, b, gap, last, true)
+  }
+}
+
+// The others agree too, as far as their twins' stays do.
+proof fn fresh_places_agree(a: Labeling, b: Labeling, gap: Length, count: Int) {
+  require are_alike(a, b, gap), 0 <= count <= a.order.size
+  require every turn in 0..a.order.size {
+    if turn < count or a.are_twins_at(turn, count - 1) { a.stay_at(turn) == b.stay_at(turn) }
+  }
+
   decreases count
 
   claim every turn in 0..count { a.outcome_at(turn) == b.outcome_at(turn) }
 
   if count > 0 {
     last = count - 1
-    turns_agree(a, b, gap, last)
-    (caption, frame) = (a.captions[a.order[last]], a.scene.frame)
-    (x, y) = (a.boxes_at(last, gap), b.boxes_at(last, gap))
-    turns.same_boxes_same_outcome(a.outcome_at(last), caption, gap, frame, x, y)
-    turns.has_one_outcome(a.outcome_at(last), b.outcome_at(last), caption, gap, frame, y)
+    fresh_places_agree(a, b, gap, last)
+    prove a.stay_at(last) == b.stay_at(last)
+    if not a.stayed_at(last) { a_turn_agrees(a, b, gap, last, false) }
   }
 }

@@ -30,7 +30,11 @@ pub fn Caption.new(
 }
 
 // Whether two captions differ at most in their last boxes.
-pub fn are_twins(a: Caption, b: Caption) -> Bool { Caption { ..a, last_box: b.last_box } == b }
+pub fn are_twins(a: Caption, b: Caption) -> Bool {
+  claim result == (a.rank() == b.rank())
+
+  Caption { ..a, last_box: b.last_box } == b
+}
 
 // The captions' positions in their list, in the order of their turns. Twins are next to each other
 // here, and `place_captions` lets those that stay go ahead of the rest.
@@ -68,6 +72,7 @@ fn goes_before(captions: [Caption], index: Size, other: Size) -> Bool {
 // The caption's room among these boxes and its last box, or none if it can't stay there.
 pub fn try_to_stay(caption: Caption, gap: Length, frame: Rect, boxes: [Rect]) -> (Rect, Rect)? {
   claim terminates
+  claim is_stay(result, caption, gap, frame, boxes)
 
   last = try caption.last_box
   if last.width() != caption.width or last.height() != caption.height { return none }
@@ -83,10 +88,10 @@ pub fn try_to_stay(caption: Caption, gap: Length, frame: Rect, boxes: [Rect]) ->
 }
 
 // The caption's room among these boxes, and its own box there without the padding, or none if it's
-// left out.
+// left out. This takes no notice of its last box.
 pub fn take_turn(caption: Caption, gap: Length, frame: Rect, boxes: [Rect]) -> (Rect, Rect)? {
   claim terminates
-  claim is_outcome(result, caption, gap, frame, boxes)
+  claim is_fresh_place(result, caption, gap, frame, boxes)
 
   // No frame is larger than this, and ruling the rest out keeps the padded size from overflowing.
   if max(max(caption.width, caption.height), gap) > 2 * max_coordinate { return none }
@@ -100,16 +105,23 @@ pub fn take_turn(caption: Caption, gap: Length, frame: Rect, boxes: [Rect]) -> (
 
 // These say what the rules are, for the claims.
 
-// A caption with a lower rank goes first. Only captions that are alike in everything share one.
+// A caption with a lower rank goes first. Only twins share one.
 pub spec fn Caption.rank(self) -> (Int, Int, Int, Int, Int, Int) {
   (-@priority, -@width, -@height, @anchor.y, @anchor.x, @reach else (Int.max_value() + 1))
 }
 
-// Whether the caption at `index` has its turn before the one at `other`.
+// This also ranks twins, so only captions that are alike in everything share one.
+spec fn full_rank(caption: Caption) -> ((Int, Int, Int, Int, Int, Int), (Int, Int, Int, Int)) {
+  last = caption.last_box else return (caption.rank(), (max_coordinate + 1, 0, 0, 0))
+  (caption.rank(), (last.top, last.left, last.right, last.bottom))
+}
+
+// Whether the caption at `index` has its turn before the one at `other`, unless they're twins and
+// just one of them stays.
 pub spec fn is_earlier(captions: [Caption], index: Int, other: Int) -> Bool {
   a = captions.get(index) else return false
   b = captions.get(other) else return false
-  a.rank() < b.rank() or (a == b and index < other)
+  full_rank(a) < full_rank(b) or (a == b and index < other)
 }
 
 // Whether a list has each caption's position, in the order of their turns.
@@ -136,8 +148,43 @@ pub spec fn Caption.could_use(self, rect: Rect, gap: Length) -> Bool {
     and is_in_reach(rect, @anchor, @reach)
 }
 
-// Whether a room and a box, or none, are what a caption should get among these boxes.
+// The caption's last box with its padding, unless that's the wrong size or out of reach.
+pub spec fn padded_last_box(caption: Caption, gap: Length) -> Rect? {
+  last = try caption.last_box
+  padded = try with_padding(last, gap)
+  if (last.width(), last.height()) != (caption.width, caption.height) { return none }
+  if is_in_reach(padded, caption.anchor, caption.reach) { padded } else { none }
+}
+
+// Whether a room and a box, or none, are what a caption should get among these boxes when it's
+// asked to stay, or else when it's placed afresh.
 pub spec fn is_outcome(
+  outcome: (Rect, Rect)?,
+  caption: Caption,
+  to_stay: Bool,
+  gap: Length,
+  frame: Rect,
+  boxes: [Rect],
+) -> Bool {
+  if to_stay { return is_stay(outcome, caption, gap, frame, boxes) }
+  is_fresh_place(outcome, caption, gap, frame, boxes)
+}
+
+spec fn is_stay(
+  outcome: (Rect, Rect)?,
+  caption: Caption,
+  gap: Length,
+  frame: Rect,
+  boxes: [Rect],
+) -> Bool {
+  padded = padded_last_box(caption, gap) else return outcome is none
+  (room, box) = outcome
+    else return every rect: Rect { not (is_empty(rect, frame, boxes) and rect.contains(padded)) }
+
+  caption.last_box == box and Goal.holding(padded).is_best(room, frame, boxes)
+}
+
+spec fn is_fresh_place(
   outcome: (Rect, Rect)?,
   caption: Caption,
   gap: Length,
@@ -162,14 +209,16 @@ pub spec fn is_outcome(
 pub proof fn same_boxes_same_outcome(
   outcome: (Rect, Rect)?,
   caption: Caption,
+  to_stay: Bool,
   gap: Length,
   frame: Rect,
   a: [Rect],
   b: [Rect],
 ) {
-  require is_outcome(outcome, caption, gap, frame, a), every box: Rect { a.has(box) == b.has(box) }
+  require is_outcome(outcome, caption, to_stay, gap, frame, a),
+    every box: Rect { a.has(box) == b.has(box) }
 
-  claim is_outcome(outcome, caption, gap, frame, b)
+  claim is_outcome(outcome, caption, to_stay, gap, frame, b)
 
   prove every rect: Rect { is_room(rect, frame, a) == is_room(rect, frame, b) }
 }
@@ -179,19 +228,48 @@ pub proof fn has_one_outcome(
   a: (Rect, Rect)?,
   b: (Rect, Rect)?,
   caption: Caption,
+  to_stay: Bool,
   gap: Length,
   frame: Rect,
   boxes: [Rect],
 ) {
-  require is_outcome(a, caption, gap, frame, boxes), is_outcome(b, caption, gap, frame, boxes)
+  require is_outcome(a, caption, to_stay, gap, frame, boxes),
+    is_outcome(b, caption, to_stay, gap, frame, boxes)
 
   claim a == b
 
-  // Each room is the best for the same label, and there's only one best.
+  // Each room is the best for the same goal, and there's only one best.
   if a is some((room, _)) and b is some((other, _)) {
-    (width, height) = (caption.width + 2 * gap, caption.height + 2 * gap)
-    wanted = Goal.near(Label { anchor: caption.anchor, width, height })
-    wanted.has_one_best(room, other, frame, boxes)
+    if not to_stay {
+      (width, height) = (caption.width + 2 * gap, caption.height + 2 * gap)
+      wanted = Goal.near(Label { anchor: caption.anchor, width, height })
+      wanted.has_one_best(room, other, frame, boxes)
+    } else if padded_last_box(caption, gap) is some(padded) {
+      Goal.holding(padded).has_one_best(room, other, frame, boxes)
+    }
+  }
+}
+
+// However a caption was placed, it has its size, and its padded box is in a room and within reach.
+pub proof fn an_outcome_is_in_a_room(
+  room: Rect,
+  box: Rect,
+  caption: Caption,
+  to_stay: Bool,
+  gap: Length,
+  frame: Rect,
+  boxes: [Rect],
+) {
+  require is_outcome((room, box), caption, to_stay, gap, frame, boxes)
+
+  claim box.width() == caption.width and box.height() == caption.height
+  claim is_room(room, frame, boxes)
+  claim with_padding(box, gap) is some(padded)
+    and room.contains(padded)
+    and is_in_reach(padded, caption.anchor, caption.reach)
+
+  if not to_stay and with_padding(box, gap) is some(padded) {
+    prove padded.closest_to(caption.anchor) == room.closest_to(caption.anchor)
   }
 }
 
@@ -208,7 +286,7 @@ pub proof fn a_shuffle_keeps_the_turns(
 
   (x, y) = (in_turn(a, a_order), in_turn(b, b_order))
   permutation_transitive(x, a, b)
-  permutation_sorted(x, y, (p, q) => p.rank() < q.rank())
+  permutation_sorted(x, y, (p, q) => full_rank(p) < full_rank(q))
 }
 
 spec fn in_turn(captions: [Caption], order: [Size]) -> [Caption] {

@@ -6,7 +6,7 @@ import ./emptyrect {
   Spot, answers_before, boxes_of, has_gone_before, has_stayed, outcome_of,
 }
 import ./geometry { grown_to_a_room, is_empty, is_room, max_coordinate, rests }
-import ./goal { Goal, Label, Shape, comes_as_near, holds_as_much, squared_shift }
+import ./goal { Goal, Label, Shape, comes_as_near, holds_as_much, squared_shift, wins_tie }
 import ./nearby { is_in_reach }
 import ./sweep { is_in_order }
 import ./turns { is_earlier, is_outcome, is_turn_order, with_padding }
@@ -634,6 +634,107 @@ pub proof fn a_caption_goes_where_nearest_would(
     )
     wanted = Goal.near(Label { anchor: caption.anchor, width, height })
     if answers[index] is some(placed) { prove wanted.is_best(placed.room, scene.frame, all) }
+  }
+}
+
+// Last boxes change the turns of twins alone, and not of twins that give none.
+pub proof fn only_twins_change_turns(
+  captions: [Caption],
+  answers: [PlacedCaption?],
+  i: Size,
+  j: Size,
+) {
+  require i < captions.size, j < captions.size
+
+  spec (a, b) = (captions[i], captions[j])
+  claim if a.rank() != b.rank() {
+    went_before(captions, answers, i, j) == (a.rank() < b.rank())
+  }
+
+  claim if a == b and a.last_box is none { went_before(captions, answers, i, j) == (i < j) }
+}
+
+// A caption gets its last box again if that's the right size, and its padded box is within reach
+// and in a well clear place that no earlier caption has taken.
+pub proof fn no_caption_moves_for_nothing(
+  scene: Scene,
+  captions: [Caption],
+  gap: Length,
+  index: Size,
+  last: Rect,
+  padded: Rect,
+  place: Rect,
+) {
+  require index < captions.size
+
+  spec caption = captions[index]
+
+  require caption.last_box == last, last.width() == caption.width, last.height() == caption.height
+  require with_padding(last, gap) == padded, is_in_reach(padded, caption.anchor, caption.reach)
+  require is_well_clear(place, scene), place.contains(padded)
+
+  claim if scene.place_captions(captions, gap) returns answers and answers[index]?.box != last {
+    any other in 0..captions.size {
+      has_gone_before(captions, answers, other, index, true)
+        and answers[other] is some(placed)
+        and placed.box.intrudes_on(place)
+    }
+  }
+
+  stand_ins_are_faithful(scene, place)
+  if scene.place_captions(captions, gap) returns answers
+      and scene.boxes() returns own
+      and answers[index]?.box != last {
+    prove scene.is_answered(own, captions, gap, answers, index, true)
+
+    // The place wasn't empty at that turn, and none of the scene's own boxes is in it.
+    earlier = boxes_of(answers_before(captions, answers, index, true))
+    prove not is_empty(place, scene.frame, own + earlier)
+  }
+}
+
+// In a scene that has the earlier captions as obstacles too, a caption that stays has the largest
+// room that holds its padded box, with ties broken as for `largest`.
+pub proof fn a_caption_stays_in_the_largest_room(
+  scene: Scene,
+  captions: [Caption],
+  gap: Length,
+  index: Size,
+  at_its_turn: Scene,
+) {
+  require index < captions.size
+
+  claim if scene.place_captions(captions, gap) returns answers
+      and answers[index] is some(placed)
+      and captions[index].last_box == placed.box
+      and at_its_turn.adds_to(scene, boxes_of(answers_before(captions, answers, index, true)))
+      and at_its_turn.rooms() returns rooms {
+    with_padding(placed.box, gap) is some(padded)
+      and rooms.has(placed.room)
+      and placed.room.contains(padded)
+      and every other in rooms {
+        if other.contains(padded) { wins_tie(placed.room, other) }
+      }
+  }
+
+  if scene.place_captions(captions, gap) returns answers
+      and has_stayed(captions, answers, index)
+      and at_its_turn.adds_to(scene, boxes_of(answers_before(captions, answers, index, true)))
+      and scene.boxes() returns own
+      and at_its_turn.boxes() returns all {
+    earlier = boxes_of(answers_before(captions, answers, index, true))
+    at_its_turn.has_the_added_boxes(scene, earlier)
+    prove scene.is_answered(own, captions, gap, answers, index, true)
+    outcome = outcome_of(answers[index])
+    turns.same_boxes_same_outcome(
+      outcome,
+      captions[index],
+      true,
+      gap,
+      scene.frame,
+      own + earlier,
+      all,
+    )
   }
 }
 

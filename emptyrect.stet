@@ -232,7 +232,7 @@ pub fn Scene.place_captions(self, captions: [Caption], gap: Length = 0) -> List<
   claim terminates
   claim never panics except ["deep recursion"]
   claim result.size == captions.size
-  claim @boxes() returns _
+  claim @boxes() returns _ and turns.turn_order(captions) returns _
   claim if @boxes() returns own {
     every index in 0..captions.size {
       every to_stay: Bool { @is_answered(own, captions, gap, result, index, to_stay) }

@@ -11,6 +11,8 @@ import ./nearby { is_in_reach }
 import ./sweep { is_in_order }
 import ./turns { is_earlier, is_outcome, is_turn_order, with_padding }
 
+part proofs/again
+
 // No part of any obstacle is in a room's interior, even between the grid's points.
 pub proof fn rooms_cover_nothing(scene: Scene, room: Rect, spot: Spot) {
   claim if scene.rooms().has(room) and room.surrounds(spot) {
@@ -437,21 +439,6 @@ proof fn has_one_order(a: [Rect], b: [Rect]) {
 
 // The rest are about `place_captions`.
 
-// Whether each answer is right, as `place_captions` claims.
-spec fn are_right(
-  scene: Scene,
-  own: [Rect],
-  captions: [Caption],
-  gap: Length,
-  answers: [PlacedCaption?],
-) -> Bool {
-  answers.size == captions.size and every index in 0..captions.size {
-    every to_stay: Bool {
-      scene.is_answered(own, captions, gap, answers, index, to_stay)
-    }
-  }
-}
-
 // Whether the caption at `other` had its turn before the one at `index`.
 spec fn went_before(
   captions: [Caption],
@@ -460,44 +447,6 @@ spec fn went_before(
   index: Int,
 ) -> Bool {
   has_gone_before(captions, answers, other, index, has_stayed(captions, answers, index))
-}
-
-// Whether or not a caption stayed, its room avoids the scene's boxes and the earlier captions.
-proof fn is_in_its_room(
-  scene: Scene,
-  own: [Rect],
-  captions: [Caption],
-  gap: Length,
-  answers: [PlacedCaption?],
-  index: Int,
-) {
-  require are_right(scene, own, captions, gap, answers), 0 <= index < captions.size
-
-  spec caption = captions[index]
-  claim if answers[index] is some(placed) {
-    (placed.box.width(), placed.box.height()) == (caption.width, caption.height)
-      and with_padding(placed.box, gap) is some(padded)
-      and placed.room.contains(padded)
-      and is_in_reach(padded, caption.anchor, caption.reach)
-      and is_empty(placed.room, scene.frame, own)
-      and every other in 0..captions.size {
-        if went_before(captions, answers, other, index) and answers[other] is some(earlier) {
-          not earlier.box.intrudes_on(placed.room)
-        }
-      }
-  }
-
-  if answers[index] is some(placed) {
-    stayed = has_stayed(captions, answers, index)
-    boxes = own + boxes_of(answers_before(captions, answers, index, stayed))
-    prove scene.is_answered(own, captions, gap, answers, index, stayed)
-    turns.an_outcome_is_in_a_room(placed.room, placed.box, caption, stayed, gap, scene.frame, boxes)
-    prove every other in 0..captions.size {
-      if went_before(captions, answers, other, index) and answers[other] is some(earlier) {
-        boxes.has(earlier.box)
-      }
-    }
-  }
 }
 
 // A caption has the size that was asked for. Its padded box is in its room, in the frame and within
@@ -518,8 +467,9 @@ pub proof fn captions_cover_nothing(scene: Scene, captions: [Caption], gap: Leng
   if scene.place_captions(captions, gap) returns answers
       and scene.boxes() returns own
       and answers[index] is some(placed)
-      and with_padding(placed.box, gap) is some(padded) {
-    is_in_its_room(scene, own, captions, gap, answers, index)
+      and with_padding(placed.box, gap) is some(padded)
+      and turns.turn_order(captions) returns order {
+    Labeling { scene, own, captions, order, answers }.is_in_its_room(index, gap)
     prove is_empty(placed.room, scene.frame, own) and placed.room.contains(padded)
     stand_ins_are_faithful(scene, placed.room)
     prove every spot: Spot {
@@ -542,10 +492,13 @@ pub proof fn captions_keep_apart(scene: Scene, captions: [Caption], gap: Length,
       or b.bottom + gap <= a.top
   }
 
-  if scene.place_captions(captions, gap) returns answers and scene.boxes() returns own {
+  if scene.place_captions(captions, gap) returns answers
+      and scene.boxes() returns own
+      and turns.turn_order(captions) returns order {
+    call = Labeling { scene, own, captions, order, answers }
     prove went_before(captions, answers, i, j) or went_before(captions, answers, j, i)
-    is_in_its_room(scene, own, captions, gap, answers, i)
-    is_in_its_room(scene, own, captions, gap, answers, j)
+    call.is_in_its_room(i, gap)
+    call.is_in_its_room(j, gap)
   }
 }
 
@@ -778,6 +731,48 @@ pub proof fn order_never_changes_a_caption(
   }
 }
 
+// Whether `again` is the same captions, where each that was placed gives the box that it got. One
+// that was left out gives its old last box, or none.
+spec fn is_asked_again(again: [Caption], captions: [Caption], answers: [PlacedCaption?]) -> Bool {
+  again.size == captions.size and answers.size == captions.size and every i in 0..captions.size {
+    again[i] == Caption { ..captions[i], last_box: answers[i]?.box }
+      or (answers[i] is none and again[i] == captions[i])
+  }
+}
+
+// Asking again with the boxes that were just given changes none, and leaves out the same captions.
+pub proof fn asking_again_changes_no_box(
+  scene: Scene,
+  captions: [Caption],
+  again: [Caption],
+  gap: Length,
+  index: Size,
+) {
+  require index < captions.size
+
+  claim if scene.place_captions(captions, gap) returns x
+      and is_asked_again(again, captions, x)
+      and scene.place_captions(again, gap) returns y {
+    y[index]?.box == x[index]?.box
+  }
+
+  if scene.place_captions(captions, gap) returns x
+      and is_asked_again(again, captions, x)
+      and scene.place_captions(again, gap) returns y
+      and scene.boxes() returns own
+      and turns.turn_order(captions) returns x_order
+      and turns.turn_order(again) returns y_order {
+    first = Labeling { scene, own, captions, order: x_order, answers: x }
+    second = Labeling { scene, own, captions: again, order: y_order, answers: y }
+    just_the_placed_stay(first, second, gap, again.size)
+    prove every other in 0..again.size { stays_if_placed(first, second, other) } by {
+      prove y_order.has(other)
+    }
+
+    has_the_same_box(first, second, gap, index)
+  }
+}
+
 // One call of `place_captions`, with its scene's own boxes and the order of its turns.
 spec data Labeling {
   scene: Scene,
@@ -790,7 +785,45 @@ spec data Labeling {
 spec fn Labeling.is_right(self, gap: Length) -> Bool {
   is_turn_order(@order, @captions)
     and (every turn in 0..@order.size { @order[turn] < @captions.size })
-    and are_right(@scene, @own, @captions, gap, @answers)
+    and @answers.size == @captions.size
+    and every index in 0..@captions.size {
+      every to_stay: Bool {
+        @scene.is_answered(@own, @captions, gap, @answers, index, to_stay)
+      }
+    }
+}
+
+// Whether or not a caption stayed, its room avoids the scene's boxes and the earlier captions.
+proof fn Labeling.is_in_its_room(self, index: Int, gap: Length) {
+  require @is_right(gap), 0 <= index < @captions.size
+
+  spec caption = @captions[index]
+  claim if @answers[index] is some(placed) {
+    (placed.box.width(), placed.box.height()) == (caption.width, caption.height)
+      and with_padding(placed.box, gap) is some(padded)
+      and placed.room.contains(padded)
+      and is_in_reach(padded, caption.anchor, caption.reach)
+      and is_empty(placed.room, @scene.frame, @own)
+      and every other in 0..@captions.size {
+        if went_before(@captions, @answers, other, index) and @answers[other] is some(earlier) {
+          not earlier.box.intrudes_on(placed.room)
+        }
+      }
+  }
+
+  if @answers[index] is some(placed) {
+    stayed = has_stayed(@captions, @answers, index)
+    boxes = @own + boxes_of(answers_before(@captions, @answers, index, stayed))
+    prove @scene.is_answered(@own, @captions, gap, @answers, index, stayed)
+    turns.an_outcome_is_in_a_room(
+      placed.room, placed.box, caption, stayed, gap, @scene.frame, boxes,
+    )
+    prove every other in 0..@captions.size {
+      if went_before(@captions, @answers, other, index) and @answers[other] is some(earlier) {
+        boxes.has(earlier.box)
+      }
+    }
+  }
 }
 
 spec fn Labeling.outcome_at(self, turn: Int) -> (Rect, Rect)? {

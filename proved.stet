@@ -470,7 +470,6 @@ pub proof fn captions_cover_nothing(scene: Scene, captions: [Caption], gap: Leng
       and with_padding(placed.box, gap) is some(padded)
       and turns.turn_order(captions) returns order {
     Labeling { scene, own, captions, order, answers }.is_in_its_room(index, gap)
-    prove is_empty(placed.room, scene.frame, own) and placed.room.contains(padded)
     stand_ins_are_faithful(scene, placed.room)
     prove every spot: Spot {
       if padded.surrounds(spot) { placed.room.surrounds(spot) }
@@ -496,6 +495,8 @@ pub proof fn captions_keep_apart(scene: Scene, captions: [Caption], gap: Length,
       and scene.boxes() returns own
       and turns.turn_order(captions) returns order {
     call = Labeling { scene, own, captions, order, answers }
+
+    // Whichever went second has the other out of its room.
     prove went_before(captions, answers, i, j) or went_before(captions, answers, j, i)
     call.is_in_its_room(i, gap)
     call.is_in_its_room(j, gap)
@@ -726,8 +727,6 @@ pub proof fn order_never_changes_a_caption(
     second = Labeling { scene: b, own: b_boxes, captions: b_captions, order: b_order, answers: y }
     stays_agree(first, second, gap, a_order.size)
     fresh_places_agree(first, second, gap, turn + 1)
-    (i, j) = (a_order[turn], b_order[turn])
-    prove a_order.has(i) and b_order.has(j)
   }
 }
 

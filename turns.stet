@@ -267,10 +267,6 @@ pub proof fn an_outcome_is_in_a_room(
   claim with_padding(box, gap) is some(padded)
     and room.contains(padded)
     and is_in_reach(padded, caption.anchor, caption.reach)
-
-  if not to_stay and with_padding(box, gap) is some(padded) {
-    prove padded.closest_to(caption.anchor) == room.closest_to(caption.anchor)
-  }
 }
 
 // However a list is shuffled, each turn goes to a caption that's just the same.

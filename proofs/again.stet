@@ -59,8 +59,6 @@ proof fn has_the_same_box(a: Labeling, b: Labeling, gap: Length, index: Int) {
 
   claim b.answers[index]?.box == a.answers[index]?.box
 
-  prove stays_if_placed(a, b, index)
-
   if a.answers[index] is none and b.answers[index] is some(placed) {
     prove a.scene.is_answered(a.own, a.captions, gap, a.answers, index, false)
     b.is_in_its_room(index, gap)
@@ -94,10 +92,7 @@ proof fn is_still_blocked(a: Labeling, b: Labeling, gap: Length, index: Int) {
       if earlier[other] is some(was) { not was.box.intrudes_on(placed.room) }
     } by {
       prove is_earlier(b.captions, other, index)
-      prove stays_if_placed(a, b, other) and went_before(b.captions, b.answers, other, index)
     }
-
-    prove is_empty(placed.room, a.scene.frame, a.own + boxes_of(earlier))
   }
 }
 

@@ -114,7 +114,6 @@ proof fn Scene.answers_one_more(
 
   claim @has_reached(own, boxes, captions, gap, order, asked, turn + 1, after)
 
-  prove turn < asked
   if before[index] is none {
     // It can't get its last box now, or it would have stayed there when it was asked to.
     prove @is_answered(own, captions, gap, before, index, true)

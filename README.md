@@ -84,7 +84,7 @@ fn main() {
 - **Turns.** Captions take turns, and one that's placed never moves. The higher `priority` goes
   first (it's 0 by default), then the wider, the taller, the one with the higher anchor, the one
   whose anchor is further left, and the shorter `reach`, with no reach last. Captions that are alike
-  in all of those go in your list's order.
+  in all of those go in your list's order, unless their last boxes differ (see below).
 - **Place.** A caption's *padded box* is its box with each side moved out by the gap. That goes
   where `nearest` would put it if the captions placed so far were obstacles too. Those count without
   their padding, so two captions have one gap between them and not two. The padding stays in the
@@ -99,6 +99,44 @@ fn main() {
   lists, in increasing order.
 - **Sizes, the gap and a reach** may be any Int from 0 up. A negative one panics, so for outside
   data use `Length.of(n)`.
+
+## Keeping captions still
+To label a live chart without its captions jumping about, give each one the box that it got last
+time as its `last_box`. It then *stays* in that very box, even if there's now a nearer place.
+
+```stet
+import local/emptyrect { Caption, Point, Rect, Scene }
+
+fn main() {
+  var last_boxes: List<Rect?> = [none, none]
+  for y in [30, 31, 45] {
+    points = [Point(25, y), Point(75, 30)]
+    scene = Scene(Rect(0, 0, 100, 60), [:point(points[0]), :point(points[1])])
+    captions = List.filled_by(2, i => Caption(points[i], 30, 10, reach: 5, last_box: last_boxes[i]))
+    last_boxes = scene.place_captions(captions, gap: 2).map(answer => answer?.box)
+    if last_boxes[0] is some(box) { Console.print("{box}") }
+  }
+
+  // Rect { left: 10, top: 18, right: 40, bottom: 28 }
+  // Rect { left: 10, top: 18, right: 40, bottom: 28 }, since it stays
+  // Rect { left: 10, top: 33, right: 40, bottom: 43 }, since its point went out of reach
+}
+```
+
+**Give a reach, which keeps a caption from being left behind by a moving point.** With no reach, it
+stays however far its anchor goes.
+
+- **When it doesn't stay.** A caption is placed as if it had given no last box if its width or
+  height isn't that box's, or if the padded last box is out of reach or is no longer free. It's free
+  if a room holds it at the caption's turn, so it's in the frame, and has no obstacle and no earlier
+  caption in it. A caption never stays on top of something.
+- **Its room** is the largest that holds its padded box at its turn. Of equally large ones, the
+  higher wins, then the one further left, and then the wider.
+- **It waits for its turn,** so an earlier caption may take its place. Later ones treat its box like
+  any other.
+- **Twins** are captions that differ only in their last boxes. So that your list's order can't
+  matter, they're ordered by those: by top, left, right and then bottom, with no last box last. Each
+  is asked to stay in that order, and then the rest are placed in that order.
 
 ## Speed
 Each call sweeps the scene afresh. With n boxes and k rooms it takes O((n + k) log n) time, and only
@@ -118,7 +156,8 @@ they were up to twice as long.
 to. Among 20,000 scattered points in 1920 by 1080, it placed 200 captions of 20 by 8 in 0.4 s, where
 separate picks took 10 s (test/captions.stet). A caption that fits nowhere, or whose room is far off
 or reaches across the scene, needs a whole sweep, and can take a little longer than a separate pick.
-A `reach` ends a hopeless search early.
+A `reach` ends a hopeless search early. A caption that stays takes about as long as one that's placed
+afresh, and one whose last box is no longer free pays for both searches.
 
 ## What's proved
 These are about your points, boxes and segments themselves, for every scene. A rectangle is *well
@@ -158,13 +197,21 @@ segments, that just means empty.
 - **Captions cover nothing.** Each has the size that you asked for. Its padded box is in the frame
   and within reach, and has no obstacle and no other caption's box in its interior, whichever was
   placed first.
-- **A caption goes where `nearest` would put its padded box,** with the captions whose turns came
+- **A caption stays if it can.** It gets its last box again if that's the right size, and its padded
+  box is within reach and in a well clear rectangle that no earlier caption is in. Its room is then
+  the largest that holds the padded box at its turn, with ties broken as above.
+- **Any other goes where `nearest` would put its padded box,** with the captions whose turns came
   earlier as obstacles too. It's left out only if each well clear place for its padded box that's
-  within reach had one of those in it. A side of its room that isn't on the frame names the
-  obstacles that `stops` does, and exactly the earlier captions whose boxes are against it, in
-  increasing order.
+  within reach had one of those in it.
+- **A caption's stops are right,** whether or not it stayed. A side of its room that isn't on the
+  frame names the obstacles that `stops` does, and exactly the earlier captions whose boxes are
+  against it, in increasing order.
+- **Asking again changes no box.** With the same scene, gap and captions, where each that was placed
+  gives the box that it just got, every box is the same and the same captions are left out. Those
+  may give their old last box or none.
 - **The captions' order doesn't matter.** Reordering your captions or your obstacles never changes a
-  caption's room or box, except that captions that are alike in everything may trade answers.
+  caption's room or box, except that captions that are alike in everything, including their last
+  boxes, may trade answers.
 - **Each call in the table ends, and doesn't panic,** so no sum overflows and no index is out of
   range.
 
@@ -175,14 +222,15 @@ segments, that just means empty.
   be none although your box would fit beside a segment. That goes for the default in a frame over
   4096 a side: beside the diagonal of a square of 8192, it hides the place for a box of 4095 by 4097.
   A thickness of 1 finds every fit, for any box that has some area. With a thickness of your own
-  that's as large as the frame's shorter side, one segment can block the whole frame.
+  that's as large as the frame's shorter side, one segment can block the whole frame. In the same
+  way, a caption may not stay in a last box that's empty but not well clear.
 - They use the code's own definitions of a few terms, such as a rectangle's width, area and edges,
   squared distance, and which field of `Stops` or `CaptionStops` is which side. Those are only
   tested. They also rely on the claims of Stet's standard library.
 
 The tests compare small scenes with a plain model that tries every rectangle and uses no chains. For
 thicker chains, including a large frame's default, they measure the answers against the segments.
-Captions are compared with a model that calls `nearest` for one at a time.
+Captions are compared with a model that calls `rooms` or `nearest` for one at a time.
 That a segment is cut the way that makes fewer boxes is only tested, and so is the demo. Times and
 memory are only measured. What's checked at run time is your input: that numbers are in range, and
 that a `Rect`'s sides aren't swapped.

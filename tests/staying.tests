@@ -144,3 +144,16 @@ test "a caption that was left out doesn't take its twin's new box the next time"
   ]
   expect scene.place_captions(again).map(answer => answer?.box) == [none, only]
 }
+
+test "the README's example of last boxes gives what it says" {
+  var last_boxes: List<Rect?> = [none, none], shown = List<Rect?>()
+  for y in [30, 31, 45] {
+    points = [Point(25, y), Point(75, 30)]
+    scene = Scene(Rect(0, 0, 100, 60), [:point(points[0]), :point(points[1])])
+    captions = List.filled_by(2, i => Caption(points[i], 30, 10, reach: 5, last_box: last_boxes[i]))
+    last_boxes = scene.place_captions(captions, gap: 2).map(answer => answer?.box)
+    shown.push(last_boxes[0])
+  }
+
+  expect shown == [Rect(10, 18, 40, 28), Rect(10, 18, 40, 28), Rect(10, 33, 40, 43)]
+}

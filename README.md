@@ -160,10 +160,10 @@ A `reach` ends a hopeless search early. A caption that stays takes about as long
 afresh, and one whose last box is no longer free pays for both searches.
 
 ## What's proved
-These are about your points, boxes and segments themselves, for every scene. A rectangle is *well
-clear* if it has some area, is in the frame, has no point or box in its interior, and would have no
-segment there if each side moved out by one less than the thickness. At a thickness of 1, or with no
-segments, that just means empty.
+These hold for every scene. A thick chain uses up some space beside its segment, so several of them
+speak of a rectangle that's *well clear*. That's one that has some area, is in the frame, has no
+obstacle in its interior, and keeps at least the thickness less 1 from every segment, across or
+down. At a thickness of 1, or with no segments, any empty rectangle that has some area is well clear.
 
 - **Nothing is covered.** A room that's listed or picked stays in the frame, and no part of any
   obstacle is in its interior.
@@ -173,10 +173,10 @@ segments, that just means empty.
   maximal rectangle that avoids the scene's `boxes()` exactly once, in the order above. At a
   thickness of 1, or with no segments, those are exactly the maximal rectangles that avoid your
   obstacles.
-- **Each pick is the best.** No room, and no rectangle that's well clear, has more area than
-  `largest`'s room, holds a bigger box of the shape than `largest_shaped`'s room, or holds your box
-  and comes nearer to the anchor than `nearest`'s box. A pick is none only if none of them will do.
-  Ties between rooms are broken as above, starting with the shift for `nearest`.
+- **Each pick is the best** of all the rooms and all the well clear rectangles. None has more area
+  than `largest`'s room. None holds a bigger box of the shape than `largest_shaped`'s room. None that
+  holds your box comes nearer to the anchor than `nearest`'s box. A pick is none only if none of them
+  will do. Ties between rooms are broken as above, starting with the shift for `nearest`.
 - **A box isn't pushed aside for nothing.** If the centered place is well clear, that's the box that
   `nearest` gives. No place for your box that's well clear is nearer to the anchor than the one you
   get, or is as near with a smaller shift.
@@ -185,9 +185,10 @@ segments, that just means empty.
   room holds, rounded down, and is centered in the room to within a unit.
 - **Order doesn't matter.** Reordering the obstacles, repeating one or swapping a segment's ends
   never changes the list, or the room and the box that are picked.
-- **The stops are right.** A side that isn't on the frame names, in increasing order, exactly the
-  obstacles that have one of the `boxes()` against it, and there's at least one. They include all
-  that it would run into if it moved out by 1. Any other is a segment that's within the thickness.
+- **The stops are right.** A room's side that isn't on the frame names at least one obstacle. It
+  names exactly those that have one of the `boxes()` against it, in increasing order. That's every
+  obstacle that it would run into if it moved out by 1, and perhaps also a segment that passes less
+  than the thickness from it.
 - **Chains are thin and short.** No box of a chain is thicker than the thickness. By default that's
   1 in a frame of up to 4096 a side, and no chain has more than 4096 boxes in any frame. No obstacle
   has more than one box that misses the frame.
@@ -199,38 +200,41 @@ segments, that just means empty.
   placed first.
 - **A caption stays if it can.** It gets its last box again if that's the right size, and its padded
   box is within reach and in a well clear rectangle that no earlier caption is in. Its room is then
-  the largest that holds the padded box at its turn, with ties broken as above.
-- **Any other goes where `nearest` would put its padded box,** with the captions whose turns came
-  earlier as obstacles too. It's left out only if each well clear place for its padded box that's
-  within reach had one of those in it.
+  the largest that holds the padded box at its turn, with ties broken as above. The padding has to
+  be free too, so a point that moves one unit into it is enough to move the caption.
+- **A caption that doesn't stay goes where `nearest` would put its padded box,** with the earlier
+  captions as obstacles too, unless that's out of reach.
+- **No caption is left out for nothing.** If one is left out, then every well clear place for its
+  padded box was out of reach, or had an earlier caption in it.
 - **A caption's stops are right,** whether or not it stayed. A side of its room that isn't on the
   frame names the obstacles that `stops` does, and exactly the earlier captions whose boxes are
   against it, in increasing order.
-- **Asking again changes no box.** With the same scene, gap and captions, where each that was placed
-  gives the box that it just got, every box is the same and the same captions are left out. Those
-  may give their old last box or none.
+- **Asking again changes no box.** Keep the scene, the gap and the captions, and give each placed
+  caption the box that it just got. Then every box is the same, though its room and stops may differ.
+  The same captions are left out, whether they give their old last box or none.
 - **The captions' order doesn't matter.** Reordering your captions or your obstacles never changes a
   caption's room or box, except that captions that are alike in everything, including their last
   boxes, may trade answers.
-- **Each call in the table ends, and doesn't panic,** so no sum overflows and no index is out of
-  range.
+- **Each call in the table ends, and doesn't panic, if your numbers are in range.** So no sum
+  overflows inside it.
 
 ### Where the proofs stop
-- They're about calls that return, and a call can still run out of memory. Nor is it proved that the
-  sweep's tree fits the stack, though it's a balanced one that's never more than 64 deep.
-- Above a thickness of 1, a rectangle that's empty but not well clear may be missed, so a pick may
-  be none although your box would fit beside a segment. That goes for the default in a frame over
-  4096 a side: beside the diagonal of a square of 8192, it hides the place for a box of 4095 by 4097.
-  A thickness of 1 finds every fit, for any box that has some area. With a thickness of your own
-  that's as large as the frame's shorter side, one segment can block the whole frame. In the same
-  way, a caption may not stay in a last box that's empty but not well clear.
-- They use the code's own definitions of a few terms, such as a rectangle's width, area and edges,
-  squared distance, and which field of `Stops` or `CaptionStops` is which side. Those are only
-  tested. They also rely on the claims of Stet's standard library.
+- A number that's out of range panics as you pass it, and so does a `Rect` whose sides are swapped.
+  A thickness and each of `largest_shaped`'s proportions go from 1 to 2 billion, so 0 panics.
+  `nearest`'s sizes go from 0 to 2^56. The other ranges are given above.
+- Time and memory aren't proved, so a call can still take minutes or run out of memory. Nor is
+  it proved that the sweep's tree fits the stack, though it's never more than 64 deep.
+- Above a thickness of 1, a place that's empty but not well clear may be missed. So beside a segment,
+  a pick may be none, and a caption may move or be left out, although the box would fit. That goes
+  for the default in a frame over 4096 a side: beside the diagonal of a square of 8192, it hides the
+  place for a box of 4095 by 4097. A thickness of 1 finds every fit, for any box that has some area.
+  With a thickness as large as the frame's shorter side, one segment can block the whole frame.
+- The proofs use the code's own definitions of a few terms, such as a rectangle's width, area and
+  edges, squared distance, and which field of `Stops` or `CaptionStops` is which side. Those are only
+  tested. The proofs also rely on the claims of Stet's standard library.
 
 The tests compare small scenes with a plain model that tries every rectangle and uses no chains. For
 thicker chains, including a large frame's default, they measure the answers against the segments.
 Captions are compared with a model that calls `rooms` or `nearest` for one at a time.
 That a segment is cut the way that makes fewer boxes is only tested, and so is the demo. Times and
-memory are only measured. What's checked at run time is your input: that numbers are in range, and
-that a `Rect`'s sides aren't swapped.
+memory are only measured.

@@ -1,13 +1,7 @@
 # Notes
 
 ## Open questions
-- **Should a caption stay where something else now is?** The ticket on last boxes names two cases in
-  which a caption doesn't stay, and neither is that its padded last box has left the frame, or has
-  an obstacle or an earlier caption in it. Staying there would break rule 9, so such a caption is
-  placed as if it had given no last box.
-- **Which goes first, of captions that differ only in their last boxes?** That ticket keeps the
-  turns as they were, which would be the list's order, and that would break rule 11. So among those
-  alone, the ones that can stay go first, as rule 12 needs, and otherwise their last boxes decide.
+None.
 
 ## Rules that must always hold
 1. A rectangle that I'm given covers none of my points, boxes or segments, and stays in my frame.
@@ -29,6 +23,12 @@
     it just got, then every box is the same, and the same captions are left out.
 13. A call in which no caption gives a last box has the answers and the speed that it had before
     there were last boxes.
+14. A caption whose padded last box is no longer free is placed as if it had given none.
+15. Of twins, which are captions that differ only in their last boxes, those that can stay go first.
+    Otherwise their last boxes decide, even one that's the wrong size or is no longer free.
+16. Labeling every point of a chart of 1920 by 1080 takes under 10 seconds. That goes for a zoomed map
+    of 100,000 places, 3,000 captions with no reach among 20,000 points, and 50,000 points whose
+    captions have a short reach.
 
 ## Other rules
 - Nearness is measured by the straight line from the anchor to a rectangle's closest part.

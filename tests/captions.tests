@@ -158,3 +158,35 @@ test "the README's example of captions gives what it says" {
   expect scene.place_captions(captions, gap: 2).map(answer => answer?.box)
     == [Rect(35, 32, 65, 42), Rect(50, 18, 70, 28), none]
 }
+
+test "obstacles and anchors that are outside the frame still count" {
+  scene = Scene(chart, [:point(Point(500, 500)), :box(Rect(-50, -50, 300, 10))])
+  anchor = Point(103, 64)  // This is exactly 5 from the frame.
+  captions = [Caption(anchor, 20, 10, reach: 5), Caption(anchor, 20, 10, priority: 1, reach: 4)]
+  expect scene.place_captions(captions, gap: 2)
+    == [placed(Rect(78, 48, 98, 58), Rect(0, 10, 100, 60), top: :neighbors([1], [])), none]
+}
+
+test "others fit after a caption that fits nowhere" {
+  captions = [Caption(middle, 51, 31, 3), Caption(middle, 60, 20, 2), Caption(middle, 20, 40, 1)]
+  expect Scene(chart, [:point(middle)]).place_captions(captions) == [
+    none,
+    placed(Rect(20, 10, 80, 30), upper, bottom: :neighbors([0], [])),
+    placed(Rect(0, 10, 20, 50), Rect(0, 0, 20, 60), right: :neighbors([], [1])),
+  ]
+}
+
+test "others fit after a caption that's out of reach" {
+  captions = [
+    Caption(Point(10, 30), 20, 10, priority: 3, reach: 5),
+    Caption(Point(10, 30), 20, 10, priority: 2),
+    Caption(Point(80, 50), 30, 10, priority: 1, reach: 5),
+  ]
+
+  wall = CaptionStop.neighbors([0], [])
+  expect Scene(chart, [:box(Rect(0, 0, 60, 60))]).place_captions(captions) == [
+    none,
+    placed(Rect(60, 25, 80, 35), Rect(60, 0, 100, 60), left: wall),
+    placed(Rect(65, 45, 95, 55), Rect(60, 35, 100, 60), left: wall, top: :neighbors([], [1])),
+  ]
+}

@@ -90,6 +90,13 @@ test "a caption doesn't stay where an obstacle has come into its box or its padd
   expect Scene(chart, [newcomer]).place_captions([caption], gap: 2)[0]?.box == Rect(40, 25, 60, 35)
 }
 
+test "a caption whose padded last box is no longer free is placed as if it had given none" {
+  point = Point(50, 31)
+  caption = Caption(point, 30, 10, last_box: each(Rect(35, 32, 65, 42), none))
+  expect Scene(chart, [:point(point)]).place_captions([caption], gap: 2)
+    == [placed(Rect(35, 19, 65, 29), Rect(0, 0, 100, 31), bottom: :neighbors([0], []))]
+}
+
 test "a caption doesn't stay where its padding would leave the frame" {
   (left, top) = each((1, 2), (2, 1), (79, 48), (78, 49), (200, 200))
   caption = Caption(middle, 20, 10, last_box: Rect(left, top, left + 20, top + 10))
@@ -129,6 +136,12 @@ test "of twins whose last boxes overlap, the higher stays, in either order" {
   (a, b) = (Caption(middle, 20, 10, last_box: high), Caption(middle, 20, 10, last_box: low))
   expect scene.place_captions([a, b]).map(answer => answer?.box) == [high, Rect(40, 25, 60, 35)]
   expect scene.place_captions([b, a]).map(answer => answer?.box) == [Rect(40, 25, 60, 35), high]
+}
+
+test "of twins that can't stay, even a last box of the wrong size goes before none" {
+  plain = Caption(middle, 30, 10, reach: 0)
+  expect Scene(chart, []).place_captions([plain, Caption { ..plain, last_box: Rect(0, 0, 5, 5) }])
+    == [none, placed(Rect(35, 25, 65, 35), chart)]
 }
 
 test "a caption that was left out doesn't take its twin's new box the next time" {

@@ -15,6 +15,7 @@ import ./goal {
   shifts_less, wins_tie,
 }
 import ./sweep
+import ./tree { Bounded, Tree }
 import ./turns { are_twins, is_earlier, is_outcome }
 
 part proofs/captions, proofs/emptyrect
@@ -239,7 +240,7 @@ pub fn Scene.place_captions(self, captions: [Caption], gap: Length = 0) -> List<
     }
   }
 
-  var boxes = @boxes()
+  var boxes = @boxes(), neighbors = Tree(@neighbors())
   var answers = List<PlacedCaption?>.filled(captions.size, none)
   order = turns.turn_order(captions)
   var asked = 0  // How many of the captions in `order` have been asked to stay.
@@ -255,7 +256,7 @@ pub fn Scene.place_captions(self, captions: [Caption], gap: Length = 0) -> List<
 
       spec (before, in_the_way) = (answers, boxes)
       if turns.try_to_stay(captions[twin], gap, @frame, boxes) is some((room, box)) {
-        answers[twin] = PlacedCaption { room, box, stops: @stops_among(answers, room) }
+        answers[twin] = @record(twin, room, box, edit neighbors)
         boxes.push(box)
       }
 
@@ -268,7 +269,7 @@ pub fn Scene.place_captions(self, captions: [Caption], gap: Length = 0) -> List<
     spec (before, in_the_way) = (answers, boxes)
     if answers[index] is none
         and turns.take_turn(captions[index], gap, @frame, boxes) is some((room, box)) {
-      answers[index] = PlacedCaption { room, box, stops: @stops_among(answers, room) }
+      answers[index] = @record(index, room, box, edit neighbors)
       boxes.push(box)
     }
 
@@ -317,29 +318,58 @@ fn Scene.stop(self, room: Rect, side: Side) -> Stop {
   :obstacles(stopping)
 }
 
-// The same for a caption's room, given the answers so far.
-fn Scene.stops_among(self, answers: [PlacedCaption?], room: Rect) -> CaptionStops {
-  claim every side: Side { @is_stop_among(result.on(side), answers, room, side) }
+// A box that may stop a caption's room, with the position of its obstacle or its caption.
+data Neighbor { box: Rect, is_caption: Bool, index: Size }
 
-  CaptionStops {
-    left: @stop_among(answers, room, :left),
-    top: @stop_among(answers, room, :top),
-    right: @stop_among(answers, room, :right),
-    bottom: @stop_among(answers, room, :bottom),
-  }
+Neighbor is Bounded {
+  fn bounds(self) -> Rect { @box }
 }
 
-fn Scene.stop_among(self, answers: [PlacedCaption?], room: Rect, side: Side) -> CaptionStop {
-  claim @is_stop_among(result, answers, room, side)
-
-  :obstacles(obstacles) = @stop(room, side) else return :frame
-
-  var captions = List<Size>()
-  for index, answer in answers {
-    if answer is some(placed) and placed.box.stops(room, side) { captions.push(index) }
+fn Scene.neighbors(self) -> List<Neighbor> {
+  var neighbors = List<Neighbor>()
+  for index, obstacle in @obstacles {
+    for box in obstacle.cover(@frame, @grain()) {
+      neighbors.push(Neighbor { box, is_caption: false, index })
+    }
   }
 
-  :neighbors(obstacles, captions)
+  neighbors
+}
+
+// Returns the answer for a caption that has got this room and box, and makes it a neighbor of the
+// later ones.
+fn Scene.record(
+  self,
+  index: Size,
+  room: Rect,
+  box: Rect,
+  edit neighbors: Tree<Neighbor>,
+) -> PlacedCaption {
+  near = neighbors.touching(room)
+  stops = CaptionStops {
+    left: @stop_among(near, room, :left),
+    top: @stop_among(near, room, :top),
+    right: @stop_among(near, room, :right),
+    bottom: @stop_among(near, room, :bottom),
+  }
+
+  neighbors.add(Neighbor { box, is_caption: true, index })
+  PlacedCaption { room, box, stops }
+}
+
+fn Scene.stop_among(self, near: [Neighbor], room: Rect, side: Side) -> CaptionStop {
+  if room.edge(side) == @frame.edge(side) { return :frame }
+
+  stopping = near.filter(neighbor => neighbor.box.stops(room, side))
+  :neighbors(positions(stopping, of_captions: false), positions(stopping, of_captions: true))
+}
+
+// In increasing order, and with no repeats, though a segment has many boxes.
+fn positions(neighbors: [Neighbor], of_captions: Bool) -> List<Size> {
+  var indexes = neighbors.filter(one => one.is_caption == of_captions).map(one => one.index)
+  indexes.sort()
+  indexes.dedup()
+  indexes
 }
 
 // The boxes that stand in for the obstacles: a box itself, a point as a box with no size, and a

@@ -12,6 +12,8 @@ pub data Point { x: Coordinate, y: Coordinate }
 pub data Rect { left: Coordinate, top: Coordinate, right: Coordinate, bottom: Coordinate }
   where left <= right, top <= bottom
 
+pub const everywhere = Rect(-max_coordinate, -max_coordinate, max_coordinate, max_coordinate)
+
 pub fn Point.new(x: Coordinate, y: Coordinate) -> Point { Point { x, y } }
 
 pub fn Rect.new(left: Coordinate, top: Coordinate, right: Coordinate, bottom: Coordinate) -> Rect {
@@ -75,6 +77,11 @@ pub fn Rect.intrudes_on(self, room: Rect) -> Bool {
 fn Rect.overlaps_across(self, room: Rect) -> Bool { @left < room.right and room.left < @right }
 
 fn Rect.overlaps_down(self, room: Rect) -> Bool { @top < room.bottom and room.top < @bottom }
+
+// Whether two rectangles have a point in common, even if it's only on their borders.
+internal fn Rect.touches(self, other: Rect) -> Bool {
+  @left <= other.right and other.left <= @right and @top <= other.bottom and other.top <= @bottom
+}
 
 pub type Side = left | top | right | bottom
 

@@ -1,0 +1,113 @@
+// Things that each take up a rectangle, kept in a k-d tree so that a search can skip most of them.
+//
+// A node is built again once as many items have been added to it as it started with, so the tree
+// stays balanced whatever order they come in.
+
+import ./geometry { Coordinate, Rect, Side, max_coordinate }
+
+// How many items a leaf starts with at most, and how many are added to a new tree before it's first
+// divided. These only affect the speed.
+const leaf_size = 16
+const first_spare = 64
+
+pub trait Bounded: Plain + Equal { bounds(self) -> Rect uses nothing }
+
+pub Rect is Bounded {
+  fn bounds(self) -> Rect { self }
+}
+
+pub type Tree<Item: Bounded> {
+  bounds: Rect?,      // This is none if there are no items.
+  spare: Size,        // How many more items can be added before this node is built again.
+  items: List<Item>,  // Only a leaf has any.
+  halves: Box<Halves<Item>>?,
+}
+
+// A new item goes in the first half if this side of it is before the cut.
+type Halves<Item: Bounded> { side: Side, cut: Coordinate, first: Tree<Item>, second: Tree<Item> }
+
+// Dividing the items costs more than a few searches of them all, so a new tree is just one leaf.
+pub fn Tree.new(take items: List<Item>) -> Tree<Item> { Tree.leaf(items, first_spare) }
+
+fn Tree.leaf(take items: List<Item>, spare: Size) -> Tree<Item> {
+  Tree { bounds: bounds_of(items), spare, items, halves: none }
+}
+
+// allow(deep-input): each call halves the items.
+pub fn Tree.divided(take items: List<Item>) -> Tree<Item> {
+  decreases items.size
+
+  if items.size <= leaf_size { return Tree.leaf(items, leaf_size) }
+
+  (count, side) = (items.size, most_varied_side(items))
+  items.sort_by_int(item => item.bounds().edge(side))
+  cut = items[count / 2].bounds().edge(side)
+  first = Tree.divided(copy items[..count / 2])
+  second = Tree.divided(copy items[count / 2..])
+  bounds = joined(first.bounds, second.bounds)
+  Tree { bounds, spare: count, items: [], halves: Box.of(Halves { side, cut, first, second }) }
+}
+
+pub fn Tree.add(edit self, item: Item) {
+  if @spare == 0 {
+    self = Tree.divided(@touching(geometry.everywhere) + [item])
+    return
+  }
+
+  @spare -= 1
+  @bounds = joined(@bounds, item.bounds())
+  edit halves = @halves else return @items.push(item)
+  if item.bounds().edge(halves.side) < halves.cut {
+    halves.first.add(item)
+  } else {
+    halves.second.add(item)
+  }
+}
+
+// The items that share a point with the rectangle, in no particular order.
+pub fn Tree.touching(self, rect: Rect) -> List<Item> {
+  var found = List<Item>()
+  @collect(rect, edit found)
+  found
+}
+
+fn Tree.collect(self, rect: Rect, edit found: List<Item>) {
+  bounds = @bounds else return
+  if not bounds.touches(rect) { return }
+  if @halves is some(halves) {
+    halves.first.collect(rect, edit found)
+    halves.second.collect(rect, edit found)
+  } else {
+    for item in @items {
+      if item.bounds().touches(rect) { found.push(item) }
+    }
+  }
+}
+
+fn most_varied_side<Item: Bounded>(items: [Item]) -> Side {
+  var best = Side.left, greatest = 0
+  for side in Side.all {
+    var low = max_coordinate, high = -max_coordinate
+    for item in items {
+      edge = item.bounds().edge(side)
+      (low, high) = (min(low, edge), max(high, edge))
+    }
+
+    if high - low > greatest { (best, greatest) = (side, high - low) }
+  }
+
+  best
+}
+
+fn bounds_of<Item: Bounded>(items: [Item]) -> Rect? {
+  var bounds: Rect? = none
+  for item in items { bounds = joined(bounds, item.bounds()) }
+  bounds
+}
+
+// The smallest rectangle that contains both.
+fn joined(first: Rect?, second: Rect?) -> Rect? {
+  a = first else return second
+  b = second else return first
+  Rect(min(a.left, b.left), min(a.top, b.top), max(a.right, b.right), max(a.bottom, b.bottom))
+}

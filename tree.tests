@@ -1,0 +1,35 @@
+import random { Rng }
+
+// These are small and close together, so that many are alike, are just points, or only touch.
+fn random_rect(edit rng: Rng) -> Rect {
+  (left, top) = (rng.below(20), rng.below(20))
+  Rect(left, top, left + rng.below(6), top + rng.below(6))
+}
+
+fn in_order(rects: [Rect]) -> List<Rect> {
+  rects.sorted_by(r => (r.left, r.top, r.right, r.bottom))
+}
+
+test "a tree finds what a plain list does, as items are added" (seed: u64) {
+  var rng = random.new(seed)
+  var plain = List.filled_by(rng.below(100), _ => random_rect(edit rng))
+  var tree = if each(false, true) { Tree.divided(plain) } else { Tree(plain) }
+  for _ in 0..150 {
+    rect = random_rect(edit rng)
+    expect in_order(tree.touching(rect)) == in_order(plain.filter(item => item.touches(rect)))
+    tree.add(rect)
+    plain.push(rect)
+  }
+}
+
+fn depth(tree: Tree<Rect>) -> Int {
+  halves = tree.halves else return 0
+  1 + max(depth(halves.first), depth(halves.second))
+}
+
+test "a tree stays shallow when its items come in order, or are all alike" {
+  var tree = Tree<Rect>.new([])
+  step = each(-1, 0, 1)
+  for i in 0..4096 { tree.add(Rect(step * i, 0, step * i, 0)) }
+  expect 7 <= depth(tree) <= 16
+}

@@ -46,7 +46,7 @@ pub fn Goal.score(self, room: Rect) -> Int? {
 // Of two rooms with the same score, the one that shifts a label less wins, then the larger, then
 // the higher, then the one further left, and then the wider. No two rooms are equal in all of
 // those, so it can't matter which was found first.
-fn Goal.prefers(self, room: Rect, other: Rect?) -> Bool {
+pub fn Goal.prefers(self, room: Rect, other: Rect?) -> Bool {
   score = @score(room) else return false
   rival = other else return true
   rival_score = @score(rival) else return true

@@ -3,7 +3,9 @@
 // A node is built again once as many items have been added to it as it started with, so the tree
 // stays balanced whatever order they come in.
 
-import ./geometry { Coordinate, Rect, Side, max_coordinate }
+import ./geometry { Coordinate, Point, Rect, Side, max_coordinate }
+import ./goal { Goal }
+import ./nearby
 
 // How many items a leaf starts with at most, and how many are added to a new tree before it's first
 // divided. These only affect the speed.
@@ -82,6 +84,56 @@ fn Tree.collect(self, rect: Rect, edit found: List<Item>) {
       if item.bounds().touches(rect) { found.push(item) }
     }
   }
+}
+
+// Moves the items that the box intrudes on to `removed`.
+pub fn Tree.remove_around(edit self, box: Rect, edit removed: List<Item>) {
+  bounds = @bounds else return
+  if not box.intrudes_on(bounds) { return }
+  if edit @halves is some(halves) {
+    halves.first.remove_around(box, edit removed)
+    halves.second.remove_around(box, edit removed)
+    @bounds = joined(halves.first.bounds, halves.second.bounds)
+  } else {
+    removed.extend(@items.filter(item => box.intrudes_on(item.bounds())))
+    @items.retain(item => not box.intrudes_on(item.bounds()))
+    @bounds = bounds_of(@items)
+  }
+}
+
+// Whether one of the items contains the rectangle.
+pub fn Tree.holds(self, rect: Rect) -> Bool {
+  bounds = @bounds else return false
+  if not bounds.contains(rect) { return false }
+  halves = @halves else return @items.any(item => item.bounds().contains(rect))
+  halves.first.holds(rect) or halves.second.holds(rect)
+}
+
+// The rectangle that the goal prefers, of `so_far` and the items that are within reach. No item
+// serves a goal better than the bounds around it would.
+pub fn Tree.best(self, wanted: Goal, anchor: Point, reach: Int?, so_far: Rect?) -> Rect? {
+  bounds = @bounds else return so_far
+  if not (nearby.is_within(reach, bounds, anchor) and wanted.prefers(bounds, so_far)) {
+    return so_far
+  }
+
+  if @halves is some(halves) {
+    // The more promising half goes first, since what's found there often rules out the other.
+    Halves { first: a, second: b, .. } = halves
+    if b.bounds is some(other) and wanted.prefers(other, a.bounds) {
+      return a.best(wanted, anchor, reach, b.best(wanted, anchor, reach, so_far))
+    }
+
+    return b.best(wanted, anchor, reach, a.best(wanted, anchor, reach, so_far))
+  }
+
+  var best = so_far
+  for item in @items {
+    rect = item.bounds()
+    if wanted.prefers(rect, best) and nearby.is_within(reach, rect, anchor) { best = rect }
+  }
+
+  best
 }
 
 fn most_varied_side<Item: Bounded>(items: [Item]) -> Side {

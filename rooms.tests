@@ -1,0 +1,50 @@
+import random { Rng }
+import ./nearby
+
+const frame = Rect(0, 0, 40, 30)
+
+// Many are just points or lines, and some are outside the frame.
+fn random_box(edit rng: Rng) -> Rect {
+  (left, top) = (rng.below(44) - 3, rng.below(34) - 3)
+  Rect(left, top, left + rng.below(4), top + rng.below(3))
+}
+
+fn random_rooms(edit rng: Rng) -> (List<Rect>, Rooms) {
+  boxes = List.filled_by(rng.below(60), _ => random_box(edit rng))
+  least = LeastSize { width: rng.below(6), height: rng.below(6) }
+  (boxes, Rooms.among(frame, boxes, least, Int.max_value()) else panic("there's no limit"))
+}
+
+test "cutting a box out leaves just the rooms that a new sweep finds" (seed: u64) {
+  var rng = random.new(seed)
+  var (boxes, rooms) = random_rooms(edit rng)
+  for _ in 0..30 {
+    box = random_box(edit rng)
+    cut = rooms.tree.touching(frame).count(room => box.intrudes_on(room))
+    expect rooms.cut_out(box) == cut
+    boxes.push(box)
+    expect rooms.tree.touching(frame).sorted_by(room => (room.bottom, room.left, -room.top))
+      == sweep.all_rooms(frame, boxes).filter(room => rooms.least.fits_in(room))
+  }
+}
+
+test "the best room is the one that a sweep picks" (seed: u64) {
+  var rng = random.new(seed)
+  (boxes, rooms) = random_rooms(edit rng)
+  for _ in 0..10 {
+    (anchor, reach) = (Point(rng.below(50) - 5, rng.below(40) - 5), rng.below(8))
+    label = goal.Label { anchor, width: 5 + rng.below(6), height: 5 + rng.below(6) }
+    held = Rect(anchor.x, anchor.y, anchor.x + 5, anchor.y + 5)
+    nearest = Goal.near(label).best_room(frame, boxes)
+    is_near = nearest is some(room) and nearby.is_within(reach, room, anchor)
+    expect rooms.best(:near(label), anchor, none) == nearest
+    expect rooms.best(:near(label), anchor, reach) == if is_near { nearest } else { none }
+    expect rooms.best(:holding(held), anchor, none) == Goal.holding(held).best_room(frame, boxes)
+  }
+}
+
+test "the limit counts every room, even one that's too small to keep" {
+  (dot, least) = (Rect(9, 9, 9, 9), LeastSize { width: each(0, 99), height: 0 })
+  expect Rooms.among(frame, [dot], least, 4) is not none
+  expect Rooms.among(frame, [dot], least, 3) is none
+}

@@ -14,6 +14,7 @@ import ./goal {
   Goal, Label, Shape, comes_as_near, holds_as_much, is_centered, is_shaped_to_fit, shifts_as_little,
   shifts_less, wins_tie,
 }
+import ./space { Space }
 import ./sweep
 import ./tree { Bounded, Tree }
 import ./turns { are_twins, is_earlier, is_outcome }
@@ -240,41 +241,42 @@ pub fn Scene.place_captions(self, captions: [Caption], gap: Length = 0) -> List<
     }
   }
 
-  var boxes = @boxes(), neighbors = Tree(@neighbors())
+  var space = turns.space_for(captions, gap, @frame, @boxes())
+  var neighbors: Tree<Neighbor>? = none
   var answers = List<PlacedCaption?>.filled(captions.size, none)
   order = turns.turn_order(captions)
   var asked = 0  // How many of the captions in `order` have been asked to stay.
-  spec own = boxes
+  spec own = space.all_boxes
   for turn, index in order {
-    invariant @has_reached(own, boxes, captions, gap, order, asked, turn, answers)
+    invariant @has_reached(own, space.all_boxes, captions, gap, order, asked, turn, answers)
 
     // All of a caption's twins are asked to stay before any is placed afresh. Otherwise one that
     // was left out last time could take the place that another has just got.
     while order.get(asked) is some(twin) and are_twins(captions[twin], captions[index]) {
-      invariant @has_reached(own, boxes, captions, gap, order, asked, turn, answers)
+      invariant @has_reached(own, space.all_boxes, captions, gap, order, asked, turn, answers)
       decreases order.size - asked
 
-      spec (before, in_the_way) = (answers, boxes)
-      if turns.try_to_stay(captions[twin], gap, @frame, boxes) is some((room, box)) {
+      spec (before, in_the_way) = (answers, space.all_boxes)
+      if turns.try_to_stay(captions[twin], gap, edit space) is some((room, box)) {
         answers[twin] = @record(twin, room, box, edit neighbors)
-        boxes.push(box)
+        space.add(box)
       }
 
       proof @asks_one_more(
-        own, in_the_way, boxes, captions, gap, order, asked, turn, before, answers,
+        own, in_the_way, space.all_boxes, captions, gap, order, asked, turn, before, answers,
       )
       asked += 1
     }
 
-    spec (before, in_the_way) = (answers, boxes)
+    spec (before, in_the_way) = (answers, space.all_boxes)
     if answers[index] is none
-        and turns.take_turn(captions[index], gap, @frame, boxes) is some((room, box)) {
+        and turns.take_turn(captions[index], gap, edit space) is some((room, box)) {
       answers[index] = @record(index, room, box, edit neighbors)
-      boxes.push(box)
+      space.add(box)
     }
 
     proof @answers_one_more(
-      own, in_the_way, boxes, captions, gap, order, asked, turn, before, answers,
+      own, in_the_way, space.all_boxes, captions, gap, order, asked, turn, before, answers,
     )
   }
 
@@ -327,6 +329,7 @@ Neighbor is Bounded {
 
 fn Scene.neighbors(self) -> List<Neighbor> {
   var neighbors = List<Neighbor>()
+  neighbors.reserve(@obstacles.size)
   for index, obstacle in @obstacles {
     for box in obstacle.cover(@frame, @grain()) {
       neighbors.push(Neighbor { box, is_caption: false, index })
@@ -337,15 +340,17 @@ fn Scene.neighbors(self) -> List<Neighbor> {
 }
 
 // Returns the answer for a caption that has got this room and box, and makes it a neighbor of the
-// later ones.
+// later ones. The neighbors are none until a caption has been placed.
 fn Scene.record(
   self,
   index: Size,
   room: Rect,
   box: Rect,
-  edit neighbors: Tree<Neighbor>,
+  edit neighbors: Tree<Neighbor>?,
 ) -> PlacedCaption {
-  near = neighbors.touching(room)
+  if neighbors is none { neighbors = Tree(@neighbors()) }
+  edit known = neighbors else never
+  near = known.touching(room)
   stops = CaptionStops {
     left: @stop_among(near, room, :left),
     top: @stop_among(near, room, :top),
@@ -353,7 +358,7 @@ fn Scene.record(
     bottom: @stop_among(near, room, :bottom),
   }
 
-  neighbors.add(Neighbor { box, is_caption: true, index })
+  known.add(Neighbor { box, is_caption: true, index })
   PlacedCaption { room, box, stops }
 }
 

@@ -11,38 +11,20 @@ import ./goal { Goal, Label }
 const first_count = 32
 const growth = 4
 
-// The room that `nearest` would pick, or none if there's none or it's out of reach.
-pub fn best_room(label: Label, reach: Int?, frame: Rect, boxes: [Rect]) -> Rect? {
-  claim terminates
-  claim if result is some(room) {
-    Goal.near(label).is_best(room, frame, boxes) and is_in_reach(room, label.anchor, reach)
-  } else {
-    has_no_place(Goal.near(label), label.anchor, reach, frame, boxes)
-  }
-
-  search(:near(label), label.anchor, reach, frame, boxes)
-}
-
-// The largest room that holds `held`, or none if no room does.
-pub fn room_holding(held: Rect, frame: Rect, boxes: [Rect]) -> Rect? {
-  claim terminates
-  claim if result is some(room) {
-    Goal.holding(held).is_best(room, frame, boxes)
-  } else {
-    every rect: Rect { not (is_empty(rect, frame, boxes) and rect.contains(held)) }
-  }
-
-  middle = Point((held.left + held.right) / 2, (held.top + held.bottom) / 2)
-  search(:holding(held), middle, none, frame, boxes)
-}
-
-// Sweeps more and more of the boxes, starting with the nearest to `anchor`.
-fn search(wanted: Goal, anchor: Point, reach: Int?, frame: Rect, boxes: [Rect]) -> Rect? {
+// Sweeps more and more of the boxes, starting with the nearest to `anchor`. Returns the best room,
+// unless it's out of reach, and how many boxes the last sweep had.
+pub fn search(
+  wanted: Goal,
+  anchor: Point,
+  reach: Int?,
+  frame: Rect,
+  boxes: [Rect],
+) -> (Rect?, Size) {
   // Only if nearness comes first does a best room that's out of reach rule out the others.
   proved require reach is none or (wanted is :near(label) and label.anchor == anchor)
 
   claim terminates
-  claim if result is some(room) {
+  claim if result.0 is some(room) {
     wanted.is_best(room, frame, boxes) and is_in_reach(room, anchor, reach)
   } else {
     has_no_place(wanted, anchor, reach, frame, boxes)
@@ -55,9 +37,10 @@ fn search(wanted: Goal, anchor: Point, reach: Int?, frame: Rect, boxes: [Rect]) 
 
     found = wanted.best_room(frame, copy nearest_first[..count])
     proof a_few_can_settle_it(found, wanted, anchor, reach, frame, nearest_first[..count], boxes)
-    room = try found
-    if not is_within(reach, room, anchor) { return none }
-    intruder = nearest_first[count..].find_where(box => box.intrudes_on(room)) else return room
+    room = found else return (none, count)
+    if not is_within(reach, room, anchor) { return (none, count) }
+    intruder =
+      nearest_first[count..].find_where(box => box.intrudes_on(room)) else return (room, count)
 
     // Skipping to the end keeps all the partial sweeps together to about a third of a full one.
     count = max(growth * count, count + intruder + 1)

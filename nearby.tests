@@ -1,7 +1,18 @@
+import ./goal { Label }
+
 const frame = Rect(0, 0, 2000, 4)
 
 // Upright lines across the frame, 1 apart, up to x = count.
 fn fence(count: Int) -> List<Rect> { List.filled_by(count, i => Rect(i + 1, 0, i + 1, 4)) }
+
+fn best_room(label: Label, reach: Int?, within: Rect, boxes: [Rect]) -> Rect? {
+  search(:near(label), label.anchor, reach, within, boxes).0
+}
+
+fn room_holding(held: Rect, within: Rect, boxes: [Rect]) -> Rect? {
+  middle = Point((held.left + held.right) / 2, (held.top + held.bottom) / 2)
+  search(:holding(held), middle, none, within, boxes).0
+}
 
 test "a room is found behind any number of nearer boxes, if it's within reach" {
   (count, label) =

@@ -37,19 +37,24 @@ pub fn Rooms.best(self, wanted: Goal, anchor: Point, reach: Int?) -> Rect? {
   @tree.best(wanted, anchor, reach, none)
 }
 
-// Takes a box's space out of the rooms, and returns how many of them it was in.
-pub fn Rooms.cut_out(edit self, box: Rect) -> Size {
+// Takes a box's space out of the rooms, and returns how many new ones that left. If that would be
+// more than `limit`, it stops partway and returns none, and the list mustn't be used again.
+pub fn Rooms.cut_out(edit self, box: Rect, limit: Int) -> Size? {
   var cut = List<Rect>()
   @tree.remove_around(box, edit cut)
 
   // A piece that's inside another isn't a room, so the larger ones have to be added first.
   var pieces = cut.flat_map(room => pieces_of(room, box)).filter(piece => @least.fits_in(piece))
   pieces.sort_by_int(piece => -piece.area())
+  var added = 0
   for piece in pieces {
-    if not @tree.holds(piece) { @tree.add(piece) }
+    if @tree.holds(piece) { continue }
+    if added >= limit { return none }
+    @tree.add(piece)
+    added += 1
   }
 
-  cut.size
+  added
 }
 
 fn pieces_of(room: Rect, box: Rect) -> List<Rect> {

@@ -20,11 +20,12 @@ test "cutting a box out leaves just the rooms that a new sweep finds" (seed: u64
   var (boxes, rooms) = random_rooms(edit rng)
   for _ in 0..30 {
     box = random_box(edit rng)
-    cut = rooms.tree.touching(frame).count(room => box.intrudes_on(room))
-    expect rooms.cut_out(box) == cut
+    before = rooms.tree.touching(frame)
+    added = rooms.cut_out(box, Int.max_value())
     boxes.push(box)
-    expect rooms.tree.touching(frame).sorted_by(room => (room.bottom, room.left, -room.top))
-      == sweep.all_rooms(frame, boxes).filter(room => rooms.least.fits_in(room))
+    swept = sweep.all_rooms(frame, boxes).filter(room => rooms.least.fits_in(room))
+    expect rooms.tree.touching(frame).sorted_by(r => (r.bottom, r.left, -r.top)) == swept
+    expect added == swept.count(room => not before.has(room))
   }
 }
 
@@ -47,4 +48,10 @@ test "the limit counts every room, even one that's too small to keep" {
   (dot, least) = (Rect(9, 9, 9, 9), LeastSize { width: each(0, 99), height: 0 })
   expect Rooms.among(frame, [dot], least, 4) is not none
   expect Rooms.among(frame, [dot], least, 3) is none
+}
+
+test "cutting gives up if it would add more rooms than its limit" {
+  var rooms = Rooms.among(frame, [], LeastSize { width: 0, height: 0 }, 1) else panic("there's one")
+  (limit, expected) = each((4, some(4)), (3, none))
+  expect rooms.cut_out(Rect(9, 9, 9, 9), limit) == expected
 }

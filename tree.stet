@@ -19,7 +19,7 @@ pub Rect is Bounded {
 }
 
 pub type Tree<Item: Bounded> {
-  bounds: Rect?,      // This is none if there are no items.
+  bounds: Rect?,      // This contains every item, so if it's none there are no items.
   spare: Size,        // How many more items can be added before this node is built again.
   items: List<Item>,  // Only a leaf has any.
   halves: Box<Halves<Item>>?,
@@ -29,17 +29,17 @@ pub type Tree<Item: Bounded> {
 type Halves<Item: Bounded> { side: Side, cut: Coordinate, first: Tree<Item>, second: Tree<Item> }
 
 // Dividing the items costs more than a few searches of them all, so a new tree is just one leaf.
-pub fn Tree.new(take items: List<Item>) -> Tree<Item> { Tree.leaf(items, first_spare) }
-
-fn Tree.leaf(take items: List<Item>, spare: Size) -> Tree<Item> {
-  Tree { bounds: bounds_of(items), spare, items, halves: none }
+pub fn Tree.new(take items: List<Item>) -> Tree<Item> {
+  Tree { bounds: geometry.everywhere, spare: first_spare, items, halves: none }
 }
 
 // allow(deep-input): each call halves the items.
 pub fn Tree.divided(take items: List<Item>) -> Tree<Item> {
   decreases items.size
 
-  if items.size <= leaf_size { return Tree.leaf(items, leaf_size) }
+  if items.size <= leaf_size {
+    return Tree { bounds: bounds_of(items), spare: leaf_size, items, halves: none }
+  }
 
   (count, side) = (items.size, most_varied_side(items))
   items.sort_by_int(item => item.bounds().edge(side))

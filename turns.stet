@@ -4,6 +4,8 @@
 import ./geometry { Point, Rect, is_empty, is_room, max_coordinate }
 import ./goal { Goal, Label }
 import ./nearby { is_in_reach }
+import ./rooms { LeastSize }
+import ./space { Space }
 
 // A size or a distance that's asked for. It may be far more than any frame has.
 pub type Length = Int where it >= 0
@@ -69,36 +71,53 @@ fn goes_before(captions: [Caption], index: Size, other: Size) -> Bool {
   (x.top, x.left, x.right, x.bottom) < (y.top, y.left, y.right, y.bottom)
 }
 
-// The caption's room among these boxes and its last box, or none if it can't stay there.
-pub fn try_to_stay(caption: Caption, gap: Length, frame: Rect, boxes: [Rect]) -> (Rect, Rect)? {
+// The space that these captions take their turns in.
+pub fn space_for(captions: [Caption], gap: Length, frame: Rect, take boxes: List<Rect>) -> Space {
+  lookups = captions.size + captions.count(caption => caption.last_box is not none)
+  Space(frame, boxes, least_size(captions, gap), lookups)
+}
+
+// The least width and the least height of the captions' padded boxes.
+fn least_size(captions: [Caption], gap: Length) -> LeastSize {
+  var width = Int.max_value(), height = Int.max_value()
+  for caption in captions {
+    (width, height) = (min(width, caption.width), min(height, caption.height))
+  }
+
+  LeastSize { width: width + 2 * gap, height: height + 2 * gap }
+}
+
+// The caption's room in this space and its last box, or none if it can't stay there.
+pub fn try_to_stay(caption: Caption, gap: Length, edit space: Space) -> (Rect, Rect)? {
   claim terminates
-  claim is_stay(result, caption, gap, frame, boxes)
+  claim is_stay(result, caption, gap, space.frame, space.all_boxes)
 
   last = try caption.last_box
   if last.width() != caption.width or last.height() != caption.height { return none }
 
   // This comes before the padding is added, which could otherwise leave the range of coordinates.
+  frame = space.frame
   if gap > min(last.left - frame.left, frame.right - last.right) { return none }
   if gap > min(last.top - frame.top, frame.bottom - last.bottom) { return none }
 
   padded = Rect(last.left - gap, last.top - gap, last.right + gap, last.bottom + gap)
   if not nearby.is_within(caption.reach, padded, caption.anchor) { return none }
-  room = try nearby.room_holding(padded, frame, boxes)
+  room = try space.room_holding(padded)
   (room, last)
 }
 
-// The caption's room among these boxes, and its own box there without the padding, or none if it's
+// The caption's room in this space, and its own box there without the padding, or none if it's
 // left out. This takes no notice of its last box.
-pub fn take_turn(caption: Caption, gap: Length, frame: Rect, boxes: [Rect]) -> (Rect, Rect)? {
+pub fn take_turn(caption: Caption, gap: Length, edit space: Space) -> (Rect, Rect)? {
   claim terminates
-  claim is_fresh_place(result, caption, gap, frame, boxes)
+  claim is_fresh_place(result, caption, gap, space.frame, space.all_boxes)
 
   // No frame is larger than this, and ruling the rest out keeps the padded size from overflowing.
   if max(max(caption.width, caption.height), gap) > 2 * max_coordinate { return none }
 
   (width, height) = (caption.width + 2 * gap, caption.height + 2 * gap)
   label = Label { anchor: caption.anchor, width, height }
-  room = try nearby.best_room(label, caption.reach, frame, boxes)
+  room = try space.nearest_room(label, caption.reach)
   padded = Goal.near(label).box_in(room)
   (room, Rect(padded.left + gap, padded.top + gap, padded.right - gap, padded.bottom - gap))
 }

@@ -14,9 +14,9 @@ import ./goal {
   Goal, Label, Shape, comes_as_near, holds_as_much, is_centered, is_shaped_to_fit, shifts_as_little,
   shifts_less, wins_tie,
 }
-import ./space { Space }
+import ./neighbors { Neighbor }
 import ./sweep
-import ./tree { Bounded, Tree }
+import ./tree { Tree }
 import ./turns { are_twins, is_earlier, is_outcome }
 
 part proofs/captions, proofs/emptyrect
@@ -242,7 +242,7 @@ pub fn Scene.place_captions(self, captions: [Caption], gap: Length = 0) -> List<
   }
 
   var space = turns.space_for(captions, gap, @frame, @boxes())
-  var neighbors: Tree<Neighbor>? = none
+  var stoppers = Stoppers { captions: Tree([]) }
   var answers = List<PlacedCaption?>.filled(captions.size, none)
   order = turns.turn_order(captions)
   var asked = 0  // How many of the captions in `order` have been asked to stay.
@@ -258,7 +258,7 @@ pub fn Scene.place_captions(self, captions: [Caption], gap: Length = 0) -> List<
 
       spec (before, in_the_way) = (answers, space.all_boxes)
       if turns.try_to_stay(captions[twin], gap, edit space) is some((room, box)) {
-        answers[twin] = @record(twin, room, box, edit neighbors)
+        answers[twin] = @record(twin, room, box, edit stoppers)
         space.add(box)
       }
 
@@ -271,7 +271,7 @@ pub fn Scene.place_captions(self, captions: [Caption], gap: Length = 0) -> List<
     spec (before, in_the_way) = (answers, space.all_boxes)
     if answers[index] is none
         and turns.take_turn(captions[index], gap, edit space) is some((room, box)) {
-      answers[index] = @record(index, room, box, edit neighbors)
+      answers[index] = @record(index, room, box, edit stoppers)
       space.add(box)
     }
 
@@ -320,61 +320,58 @@ fn Scene.stop(self, room: Rect, side: Side) -> Stop {
   :obstacles(stopping)
 }
 
-// A box that may stop a caption's room, with the position of its obstacle or its caption.
-data Neighbor { box: Rect, is_caption: Bool, index: Size }
-
-Neighbor is Bounded {
-  fn bounds(self) -> Rect { @box }
+// What may stop the sides of the next caption's room.
+type Stoppers {
+  captions: Tree<Neighbor>,
+  // This costs as much to build as several captions' scans of every obstacle, so it waits for many.
+  obstacles: Tree<Neighbor>? = none,
+  scans_left: Size = 64,
 }
 
-fn Scene.neighbors(self) -> List<Neighbor> {
-  var neighbors = List<Neighbor>()
-  neighbors.reserve(@obstacles.size)
-  for index, obstacle in @obstacles {
-    for box in obstacle.cover(@frame, @grain()) {
-      neighbors.push(Neighbor { box, is_caption: false, index })
-    }
-  }
-
-  neighbors
-}
-
-// Returns the answer for a caption that has got this room and box, and makes it a neighbor of the
-// later ones. The neighbors are none until a caption has been placed.
+// Returns the answer for a caption that has got this room and box, and adds it to the stoppers.
 fn Scene.record(
   self,
   index: Size,
   room: Rect,
   box: Rect,
-  edit neighbors: Tree<Neighbor>?,
+  edit stoppers: Stoppers,
 ) -> PlacedCaption {
-  if neighbors is none { neighbors = Tree(@neighbors()) }
-  edit known = neighbors else never
-  near = known.touching(room)
-  stops = CaptionStops {
-    left: @stop_among(near, room, :left),
-    top: @stop_among(near, room, :top),
-    right: @stop_among(near, room, :right),
-    bottom: @stop_among(near, room, :bottom),
+  if stoppers.scans_left > 0 {
+    stoppers.scans_left -= 1
+  } else if stoppers.obstacles is none {
+    stoppers.obstacles = Tree(@numbered_boxes())
   }
 
-  known.add(Neighbor { box, is_caption: true, index })
+  stops = CaptionStops {
+    left: @stop_among(stoppers, room, :left),
+    top: @stop_among(stoppers, room, :top),
+    right: @stop_among(stoppers, room, :right),
+    bottom: @stop_among(stoppers, room, :bottom),
+  }
+
+  stoppers.captions.add(Neighbor { box, index })
   PlacedCaption { room, box, stops }
 }
 
-fn Scene.stop_among(self, near: [Neighbor], room: Rect, side: Side) -> CaptionStop {
-  if room.edge(side) == @frame.edge(side) { return :frame }
-
-  stopping = near.filter(neighbor => neighbor.box.stops(room, side))
-  :neighbors(positions(stopping, of_captions: false), positions(stopping, of_captions: true))
+fn Scene.stop_among(self, stoppers: Stoppers, room: Rect, side: Side) -> CaptionStop {
+  :obstacles(obstacles) = @own_stop(stoppers, room, side) else return :frame
+  :neighbors(obstacles, neighbors.stopping(stoppers.captions, room, side))
 }
 
-// In increasing order, and with no repeats, though a segment has many boxes.
-fn positions(neighbors: [Neighbor], of_captions: Bool) -> List<Size> {
-  var indexes = neighbors.filter(one => one.is_caption == of_captions).map(one => one.index)
-  indexes.sort()
-  indexes.dedup()
-  indexes
+// The same as `stop`, but it uses the tree of obstacles if there is one.
+fn Scene.own_stop(self, stoppers: Stoppers, room: Rect, side: Side) -> Stop {
+  obstacles = stoppers.obstacles else return @stop(room, side)
+  if room.edge(side) == @frame.edge(side) { return :frame }
+  :obstacles(neighbors.stopping(obstacles, room, side))
+}
+
+fn Scene.numbered_boxes(self) -> List<Neighbor> {
+  var numbered = List<Neighbor>()
+  for index, obstacle in @obstacles {
+    for box in obstacle.cover(@frame, @grain()) { numbered.push(Neighbor { box, index }) }
+  }
+
+  numbered
 }
 
 // The boxes that stand in for the obstacles: a box itself, a point as a box with no size, and a

@@ -29,7 +29,7 @@ pub fn Rooms.among(frame: Rect, take boxes: List<Rect>, least: LeastSize, limit:
     kept.extend(row.filter(room => least.fits_in(room)))
   }
 
-  Rooms { least, tree: Tree.divided(kept) }
+  Rooms { least, tree: Tree(kept) }
 }
 
 // The best room for the goal of those that are within reach.

@@ -7,10 +7,8 @@ import ./geometry { Coordinate, Point, Rect, Side, max_coordinate }
 import ./goal { Goal }
 import ./nearby
 
-// How many items a leaf starts with at most, and how many are added to a new tree before it's first
-// divided. These only affect the speed.
+// How many items a leaf starts with at most. This only affects the speed.
 const leaf_size = 16
-const first_spare = 64
 
 pub trait Bounded: Plain + Equal { bounds(self) -> Rect uses nothing }
 
@@ -28,13 +26,8 @@ pub type Tree<Item: Bounded> {
 // A new item goes in the first half if this side of it is before the cut.
 type Halves<Item: Bounded> { side: Side, cut: Coordinate, first: Tree<Item>, second: Tree<Item> }
 
-// Dividing the items costs more than a few searches of them all, so a new tree is just one leaf.
-pub fn Tree.new(take items: List<Item>) -> Tree<Item> {
-  Tree { bounds: geometry.everywhere, spare: first_spare, items, halves: none }
-}
-
 // allow(deep-input): each call halves the items.
-pub fn Tree.divided(take items: List<Item>) -> Tree<Item> {
+pub fn Tree.new(take items: List<Item>) -> Tree<Item> {
   decreases items.size
 
   if items.size <= leaf_size {
@@ -44,15 +37,15 @@ pub fn Tree.divided(take items: List<Item>) -> Tree<Item> {
   (count, side) = (items.size, most_varied_side(items))
   items.sort_by_int(item => item.bounds().edge(side))
   cut = items[count / 2].bounds().edge(side)
-  first = Tree.divided(copy items[..count / 2])
-  second = Tree.divided(copy items[count / 2..])
+  first = Tree(copy items[..count / 2])
+  second = Tree(copy items[count / 2..])
   bounds = joined(first.bounds, second.bounds)
   Tree { bounds, spare: count, items: [], halves: Box.of(Halves { side, cut, first, second }) }
 }
 
 pub fn Tree.add(edit self, item: Item) {
   if @spare == 0 {
-    self = Tree.divided(@touching(geometry.everywhere) + [item])
+    self = Tree(@touching(geometry.everywhere) + [item])
     return
   }
 

@@ -13,7 +13,7 @@ fn in_order(rects: [Rect]) -> List<Rect> {
 test "a tree finds what a plain list does, as items are added" (seed: u64) {
   var rng = random.new(seed)
   var plain = List.filled_by(rng.below(100), _ => random_rect(edit rng))
-  var tree = if each(false, true) { Tree.divided(plain) } else { Tree(plain) }
+  var tree = Tree(plain)
   for _ in 0..150 {
     rect = random_rect(edit rng)
     expect in_order(tree.touching(rect)) == in_order(plain.filter(item => item.touches(rect)))

@@ -169,6 +169,15 @@ test "captions in a crowd are placed just as they would be one by one" (seed: u6
   expect scene.place_captions(captions, gap) == one_by_one(scene, captions, gap)
 }
 
+// With this many, a call lists its rooms partway through, and puts its obstacles in a tree.
+test "captions that fill a scene are placed just as they would be one by one" (seed: u64) {
+  set_time_limit(120s)
+  crowd = crowded_scene(seed)
+  scene = Scene(Rect(5, 5, 35, 25), crowd.obstacles.first_items(100), crowd.thickness)
+  (captions, gap) = (each_kind_of_captions(seed, scene.frame, 150), Int(seed % 4 / 3))
+  expect scene.place_captions(captions, gap) == one_by_one(scene, captions, gap)
+}
+
 test "a padded box is in the frame, and has no obstacle and no other caption in it" (seed: u64) {
   scene = small_scene(seed)
   captions = each_kind_of_captions(seed, scene.frame, 12)

@@ -19,6 +19,7 @@ pub type Space {
   pub readonly all_boxes: ProofOnly<List<Rect>>,
   boxes: List<Rect>,  // Those that miss the frame are left out.
   rooms: Rooms? = none,
+  too_large: List<Label> = [],  // These fit nowhere, and never will, since the space only shrinks.
   budget: Budget,
 }
 
@@ -41,7 +42,21 @@ pub fn Space.add(edit self, box: Rect) {
 
 // The room that `nearest` would pick, or none if there's none or it's out of reach.
 pub fn Space.nearest_room(edit self, label: Label, reach: Int?) -> Rect? {
-  @best_room(:near(label), label.anchor, reach)
+  if @too_large.any(other => is_as_large(label, other)) { return none }
+
+  found = @best_room(:near(label), label.anchor, reach)
+  if found is none and reach is none {
+    @too_large.retain(other => not is_as_large(other, label))
+
+    // A longer list could take more time to check than a search does.
+    if @too_large.size < @boxes.size { @too_large.push(label) }
+  }
+
+  found
+}
+
+fn is_as_large(label: Label, other: Label) -> Bool {
+  label.width >= other.width and label.height >= other.height
 }
 
 // The largest room that holds `held`, or none if no room does.

@@ -17,7 +17,7 @@ pub Rect is Bounded {
 }
 
 pub type Tree<Item: Bounded> {
-  bounds: Rect?,      // This contains every item, so if it's none there are no items.
+  bounds: Rect?,      // This is none if there are no items.
   spare: Size,        // How many more items can be added before this node is built again.
   items: List<Item>,  // Only a leaf has any.
   halves: Box<Halves<Item>>?,

@@ -23,7 +23,8 @@ type Priorities = equal | listed | shuffled
 
 fn main() -> u8 {
   seed = if Env.args() is [arg] { arg.to_u64() else panic("the seed is a number") } else { 1 }
-  var rng = random.new(seed), passed: List<Bool> = [zoomed_map(), full_chart(), dense_plot()]
+  var rng = random.new(seed)
+  var passed: List<Bool> = [zoomed_map(), full_chart(), dense_plot(), one_tiny_caption()]
   for kind in Kind.all {
     // Each kind of call meets every layout and every choice of sizes.
     var sizes = copy Sizes.all
@@ -58,6 +59,14 @@ fn dense_plot() -> Bool {
   captions = points.map(point => Caption(point, 20, 8, reach: 10))
   answers = label_in_time("a dense plot", points, captions) else return false
   has_placed(answers, 366, (388, Rect(799, 251, 819, 259)), (49_917, Rect(1306, 474, 1326, 482)))
+}
+
+// The last caption would fit in any room, but that mustn't make the rest look at them all.
+fn one_tiny_caption() -> Bool {
+  points = scatter(50_000, 1920, 1080)
+  captions = points.map(point => Caption(point, 20, 8)) + [Caption(points[0], 0, 0)]
+  answers = label_in_time("no reach, and one tiny caption", points, captions) else return false
+  ends_as_nearest_would(points, captions, answers)
 }
 
 fn scatter(count: Size, width: Int, height: Int) -> List<Point> {

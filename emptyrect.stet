@@ -241,42 +241,46 @@ pub fn Scene.place_captions(self, captions: [Caption], gap: Length = 0) -> List<
     }
   }
 
-  var space = turns.space_for(captions, gap, @frame, @boxes())
+  boxes = @boxes()
+  spec own = boxes
+  var space = turns.space_for(captions, gap, @frame, boxes)
   var stoppers = Stoppers { captions: Tree([]) }
   var answers = List<PlacedCaption?>.filled(captions.size, none)
   order = turns.turn_order(captions)
   var asked = 0  // How many of the captions in `order` have been asked to stay.
-  spec own = space.all_boxes
+  spec least = space.least
   for turn, index in order {
-    invariant @has_reached(own, space.all_boxes, captions, gap, order, asked, turn, answers)
+    invariant @has_reached(own, space.boxes, captions, gap, order, asked, turn, answers)
+    invariant space.frame == @frame and space.least == least and @are_stoppers(stoppers, answers)
 
     // All of a caption's twins are asked to stay before any is placed afresh. Otherwise one that
     // was left out last time could take the place that another has just got.
     while order.get(asked) is some(twin) and are_twins(captions[twin], captions[index]) {
-      invariant @has_reached(own, space.all_boxes, captions, gap, order, asked, turn, answers)
+      invariant @has_reached(own, space.boxes, captions, gap, order, asked, turn, answers)
+      invariant space.frame == @frame and space.least == least and @are_stoppers(stoppers, answers)
       decreases order.size - asked
 
-      spec (before, in_the_way) = (answers, space.all_boxes)
+      spec (before, in_the_way) = (answers, space.boxes)
       if turns.try_to_stay(captions[twin], gap, edit space) is some((room, box)) {
-        answers[twin] = @record(twin, room, box, edit stoppers)
+        @record(twin, room, box, edit answers, edit stoppers)
         space.add(box)
       }
 
       proof @asks_one_more(
-        own, in_the_way, space.all_boxes, captions, gap, order, asked, turn, before, answers,
+        own, in_the_way, space.boxes, captions, gap, order, asked, turn, before, answers,
       )
       asked += 1
     }
 
-    spec (before, in_the_way) = (answers, space.all_boxes)
+    spec (before, in_the_way) = (answers, space.boxes)
     if answers[index] is none
         and turns.take_turn(captions[index], gap, edit space) is some((room, box)) {
-      answers[index] = @record(index, room, box, edit stoppers)
+      @record(index, room, box, edit answers, edit stoppers)
       space.add(box)
     }
 
     proof @answers_one_more(
-      own, in_the_way, space.all_boxes, captions, gap, order, asked, turn, before, answers,
+      own, in_the_way, space.boxes, captions, gap, order, asked, turn, before, answers,
     )
   }
 
@@ -328,14 +332,22 @@ type Stoppers {
   scans_left: Size = 64,
 }
 
-// Returns the answer for a caption that has got this room and box, and adds it to the stoppers.
+// Answers the caption that has got this room and box, and adds it to the stoppers.
 fn Scene.record(
   self,
   index: Size,
   room: Rect,
   box: Rect,
+  edit answers: [PlacedCaption?],
   edit stoppers: Stoppers,
-) -> PlacedCaption {
+) {
+  proved require index < answers.size and answers[index] is none
+  proved require @are_stoppers(stoppers, answers)
+
+  claim @are_stoppers(stoppers, answers) and differs_only_at(old answers, answers, index)
+  claim answers[index]?.room == room and answers[index]?.box == box
+  claim @names_its_stops(answers[index], old answers)
+
   if stoppers.scans_left > 0 {
     stoppers.scans_left -= 1
   } else if stoppers.obstacles is none {
@@ -349,26 +361,49 @@ fn Scene.record(
     bottom: @stop_among(stoppers, room, :bottom),
   }
 
+  prove every side: Side { @is_stop_among(stops.on(side), answers, room, side) } by { cases side }
   stoppers.captions.add(Neighbor { box, index })
-  PlacedCaption { room, box, stops }
+  answers[index] = PlacedCaption { room, box, stops }
 }
 
 fn Scene.stop_among(self, stoppers: Stoppers, room: Rect, side: Side) -> CaptionStop {
+  proved require @has_its_obstacles_in(stoppers)
+
+  claim every answers: List<PlacedCaption?> {
+    if @are_stoppers(stoppers, answers) { @is_stop_among(result, answers, room, side) }
+  }
+
   :obstacles(obstacles) = @own_stop(stoppers, room, side) else return :frame
   :neighbors(obstacles, neighbors.stopping(stoppers.captions, room, side))
 }
 
 // The same as `stop`, but it uses the tree of obstacles if there is one.
 fn Scene.own_stop(self, stoppers: Stoppers, room: Rect, side: Side) -> Stop {
+  proved require @has_its_obstacles_in(stoppers)
+
+  claim result == @stop(room, side)
+
   obstacles = stoppers.obstacles else return @stop(room, side)
   if room.edge(side) == @frame.edge(side) { return :frame }
-  :obstacles(neighbors.stopping(obstacles, room, side))
+  stopping = neighbors.stopping(obstacles, room, side)
+  proof {
+    if @stop(room, side) is :obstacles(scanned) {
+      prove every index: Size { stopping.has(index) == scanned.has(index) }
+      same_members_sorted(stopping, scanned, (a, b) => a < b)
+    }
+  }
+
+  :obstacles(stopping)
 }
 
 fn Scene.numbered_boxes(self) -> List<Neighbor> {
+  claim every one: Neighbor { result.has(one) == @has_box(one) }
+
   var numbered = List<Neighbor>()
   for index, obstacle in @obstacles {
-    for box in obstacle.cover(@frame, @grain()) { numbered.push(Neighbor { box, index }) }
+    invariant every one: Neighbor { numbered.has(one) == (one.index < index and @has_box(one)) }
+
+    numbered.extend(obstacle.cover(@frame, @grain()).map(box => Neighbor { box, index }))
   }
 
   numbered
@@ -519,6 +554,23 @@ internal spec fn Scene.names_its_stops(
   every side: Side {
     @is_stop_among(placed.stops.on(side), earlier, placed.room, side)
   }
+}
+
+// Whether the stoppers have the captions that have been placed, and the scene's own boxes.
+spec fn Scene.are_stoppers(self, stoppers: Stoppers, answers: [PlacedCaption?]) -> Bool {
+  (every one: Neighbor {
+    stoppers.captions.has(one) == (one.index < answers.size and answers[one.index]?.box == one.box)
+  }) and @has_its_obstacles_in(stoppers)
+}
+
+spec fn Scene.has_its_obstacles_in(self, stoppers: Stoppers) -> Bool {
+  obstacles = stoppers.obstacles else return true
+  every one: Neighbor { obstacles.has(one) == @has_box(one) }
+}
+
+spec fn Scene.has_box(self, neighbor: Neighbor) -> Bool {
+  @obstacles.get(neighbor.index) is some(obstacle)
+    and obstacle.cover(@frame, @grain()).has(neighbor.box)
 }
 
 spec fn Scene.is_stop_among(

@@ -124,6 +124,13 @@ pub spec fn is_room(rect: Rect, frame: Rect, boxes: [Rect]) -> Bool {
     and rests(rect, :bottom, frame, boxes)
 }
 
+// Whether two lists have the same boxes, apart from those that miss the frame.
+pub spec fn are_alike_in(frame: Rect, a: [Rect], b: [Rect]) -> Bool {
+  every box: Rect {
+    if box.intrudes_on(frame) { a.has(box) == b.has(box) }
+  }
+}
+
 // An empty rectangle can be grown, a side at a time, until it's a room.
 pub spec fn grown_to_a_room(rect: Rect, frame: Rect, boxes: [Rect]) -> Rect {
   require is_empty(rect, frame, boxes)

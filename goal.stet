@@ -118,7 +118,7 @@ pub proof fn Goal.has_one_best(self, a: Rect, b: Rect, frame: Rect, boxes: [Rect
 }
 
 // A rectangle serves a goal at least as well as any that's inside it.
-proof fn Goal.prefers_more_space(self, inner: Rect, outer: Rect) {
+pub proof fn Goal.prefers_more_space(self, inner: Rect, outer: Rect) {
   require inner.has_area(), outer.contains(inner), @score(inner) is not none
 
   claim outer == inner or @prefers(outer, inner)

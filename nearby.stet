@@ -24,11 +24,7 @@ pub fn search(
   proved require reach is none or (wanted is :near(label) and label.anchor == anchor)
 
   claim terminates
-  claim if result.0 is some(room) {
-    wanted.is_best(room, frame, boxes) and is_in_reach(room, anchor, reach)
-  } else {
-    has_no_place(wanted, anchor, reach, frame, boxes)
-  }
+  claim is_answer(result.0, wanted, anchor, reach, frame, boxes)
 
   var nearest_first = copy boxes, count = min(first_count, boxes.size)
   nearest_first.sort_by_int(box => squared_distance(box.closest_to(anchor), anchor))
@@ -63,6 +59,19 @@ pub spec fn is_in_reach(rect: Rect, anchor: Point, reach: Int?) -> Bool {
   }
 }
 
+// Whether this is the best room and is within reach, or is none because no room is.
+pub spec fn is_answer(
+  found: Rect?,
+  wanted: Goal,
+  anchor: Point,
+  reach: Int?,
+  frame: Rect,
+  boxes: [Rect],
+) -> Bool {
+  room = found else return has_no_place(wanted, anchor, reach, frame, boxes)
+  wanted.is_best(room, frame, boxes) and is_in_reach(room, anchor, reach)
+}
+
 // Whether each empty rectangle that serves the goal is out of reach.
 pub spec fn has_no_place(
   wanted: Goal,
@@ -76,6 +85,23 @@ pub spec fn has_no_place(
       not is_in_reach(rect, anchor, reach)
     }
   }
+}
+
+// A rectangle is within reach and beats a rival if one that's inside it does.
+pub proof fn more_space_is_no_worse(
+  inner: Rect,
+  outer: Rect,
+  rival: Rect?,
+  wanted: Goal,
+  anchor: Point,
+  reach: Int?,
+) {
+  require inner.has_area(), outer.contains(inner)
+
+  claim if is_in_reach(inner, anchor, reach) { is_in_reach(outer, anchor, reach) }
+  claim if wanted.prefers(inner, rival) { wanted.prefers(outer, rival) }
+
+  if wanted.score(inner) is not none { wanted.prefers_more_space(inner, outer) }
 }
 
 // What a sweep of a few of the boxes shows about them all.

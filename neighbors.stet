@@ -12,6 +12,13 @@ pub Neighbor is Bounded {
 
 // The positions that have a box against this side, in increasing order and with no repeats.
 pub fn stopping(neighbors: Tree<Neighbor>, room: Rect, side: Side) -> List<Size> {
+  claim every i in 1..result.size { result[i - 1] < result[i] }
+  claim every index: Size {
+    result.has(index) == any box: Rect {
+      neighbors.has(Neighbor { box, index }) and box.stops(room, side)
+    }
+  }
+
   line = match side {
     :left => Rect { ..room, right: room.left }
     :top => Rect { ..room, bottom: room.top }

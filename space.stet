@@ -5,9 +5,9 @@
 // quick. Both give the same room, so the choice between them only affects the speed.
 
 import ./budget { Budget }
-import ./geometry { Point, Rect }
+import ./geometry { Point, Rect, are_alike_in, is_empty }
 import ./goal { Goal, Label }
-import ./nearby
+import ./nearby { is_answer }
 import ./rooms { LeastSize, Rooms }
 
 // Facing staircases have too many rooms to list. Scattered points have under 30 for each box.
@@ -16,24 +16,47 @@ const max_rooms_per_box = 64
 pub type Space {
   pub readonly frame: Rect,
   pub readonly least: LeastSize,
-  pub readonly all_boxes: ProofOnly<List<Rect>>,
-  boxes: List<Rect>,  // Those that miss the frame are left out.
+  pub readonly boxes: List<Rect>,  // Those that miss the frame are left out.
   rooms: Rooms? = none,
   too_large: List<Label> = [],  // These fit nowhere, and never will, since the space only shrinks.
   budget: Budget,
 }
+  claim if @rooms is some(rooms) { rooms.least == @least and rooms.is_for(@frame, @boxes) }
+  claim every label in @too_large { fits_nowhere(label, @frame, @boxes) }
+
+spec fn fits_nowhere(label: Label, frame: Rect, boxes: [Rect]) -> Bool {
+  every rect: Rect {
+    if is_empty(rect, frame, boxes) { rect.width() < label.width or rect.height() < label.height }
+  }
+}
+
+// Looking for a room may change how the space is kept, but not what's in it.
+pub spec fn Space.is_like(self, other: Space) -> Bool {
+  @frame == other.frame and @least == other.least and identical(@boxes, other.boxes)
+}
 
 // `lookups` is how many rooms will be asked for at most, which only affects the speed.
 pub fn Space.new(frame: Rect, take boxes: List<Rect>, least: LeastSize, lookups: Int) -> Space {
+  claim result.frame == frame
+    and result.least == least
+    and are_alike_in(frame, result.boxes, old boxes)
+
   boxes.retain(box => box.intrudes_on(frame))
-  Space { frame, least, all_boxes: proof_only(old boxes), boxes, budget: Budget(lookups) }
+  Space { frame, least, boxes, budget: Budget(lookups) }
 }
 
 pub fn Space.add(edit self, box: Rect) {
+  claim terminates
+  claim @frame == old @frame and @least == old @least
+  claim every other: Rect {
+    @boxes.has(other) == (other == box or (old @boxes).has(other))
+  }
+
   @boxes.push(box)
-  @all_boxes = proof_only(@all_boxes + [box])
   edit rooms = @rooms else return
+  spec before = rooms
   if rooms.cut_out(box, @budget.rooms_allowed()) is some(added) {
+    proof rooms.keeps_up(before, box, @frame, old @boxes)
     @budget.note_rooms_added(added)
   } else {
     @rooms = none
@@ -42,6 +65,12 @@ pub fn Space.add(edit self, box: Rect) {
 
 // The room that `nearest` would pick, or none if there's none or it's out of reach.
 pub fn Space.nearest_room(edit self, label: Label, reach: Int?) -> Rect? {
+  proved require @least.width <= label.width, @least.height <= label.height
+
+  claim terminates
+  claim @is_like(old self)
+  claim is_answer(result, :near(label), label.anchor, reach, @frame, @boxes)
+
   if @too_large.any(other => is_as_large(label, other)) { return none }
 
   found = @best_room(:near(label), label.anchor, reach)
@@ -61,22 +90,41 @@ fn is_as_large(label: Label, other: Label) -> Bool {
 
 // The largest room that holds `held`, or none if no room does.
 pub fn Space.room_holding(edit self, held: Rect) -> Rect? {
+  proved require @least.fits_in(held)
+
+  claim terminates
+  claim @is_like(old self)
+  claim if result is some(room) {
+    Goal.holding(held).is_best(room, @frame, @boxes)
+  } else {
+    every rect: Rect { not (is_empty(rect, @frame, @boxes) and rect.contains(held)) }
+  }
+
   middle = Point((held.left + held.right) / 2, (held.top + held.bottom) / 2)
   @best_room(:holding(held), middle, none)
 }
 
 fn Space.best_room(edit self, wanted: Goal, anchor: Point, reach: Int?) -> Rect? {
+  proved require @least.suits(wanted)
+  proved require reach is none or (wanted is :near(label) and label.anchor == anchor)
+
+  claim terminates
+  claim @is_like(old self)
+  claim is_answer(result, wanted, anchor, reach, @frame, @boxes)
+
   if @rooms is none and @budget.favors_list(@boxes.size) {
     @rooms = Rooms.among(@frame, @boxes, @least, max_rooms_per_box * @boxes.size)
     @budget.note_listing()
   }
 
   if @rooms is some(rooms) {
+    found = rooms.best(wanted, anchor, reach)
+    proof rooms.settles_it(found, wanted, anchor, reach, @frame, @boxes)
     @budget.note_lookup()
-    return rooms.best(wanted, anchor, reach)
+    return found
   }
 
-  (room, swept) = nearby.search(wanted, anchor, reach, @frame, @boxes)
+  (found, swept) = nearby.search(wanted, anchor, reach, @frame, @boxes)
   @budget.note_search(@boxes.size, swept)
-  room
+  found
 }

@@ -22,13 +22,33 @@ pub type Tree<Item: Bounded> {
   items: List<Item>,  // Only a leaf has any.
   halves: Box<Halves<Item>>?,
 }
+  claim if @halves is some(halves) {
+    encloses(@bounds, halves.first.bounds) and encloses(@bounds, halves.second.bounds)
+  } else {
+    every item in @items { encloses(@bounds, item.bounds()) }
+  }
 
 // A new item goes in the first half if this side of it is before the cut.
 type Halves<Item: Bounded> { side: Side, cut: Coordinate, first: Tree<Item>, second: Tree<Item> }
 
+pub spec fn Tree.has(self, item: Item) -> Bool {
+  claim if result { encloses(@bounds, item.bounds()) }
+
+  halves = @halves else return @items.has(item)
+  halves.first.has(item) or halves.second.has(item)
+}
+
+spec fn encloses(outer: Rect?, inner: Rect?) -> Bool {
+  rect = inner else return true
+  outer is some(bounds) and bounds.contains(rect)
+}
+
 // allow(deep-input): each call halves the items.
 pub fn Tree.new(take items: List<Item>) -> Tree<Item> {
   decreases items.size
+
+  claim terminates
+  claim every item: Item { result.has(item) == (old items).has(item) }
 
   if items.size <= leaf_size {
     return Tree { bounds: bounds_of(items), spare: leaf_size, items, halves: none }
@@ -44,29 +64,46 @@ pub fn Tree.new(take items: List<Item>) -> Tree<Item> {
 }
 
 pub fn Tree.add(edit self, item: Item) {
+  claim terminates
+  claim every other: Item { @has(other) == (other == item or (old self).has(other)) }
+
   if @spare == 0 {
     self = Tree(@touching(geometry.everywhere) + [item])
     return
   }
 
   @spare -= 1
-  @bounds = joined(@bounds, item.bounds())
-  edit halves = @halves else return @items.push(item)
-  if item.bounds().edge(halves.side) < halves.cut {
-    halves.first.add(item)
+  if edit @halves is some(halves) {
+    if item.bounds().edge(halves.side) < halves.cut {
+      halves.first.add(item)
+    } else {
+      halves.second.add(item)
+    }
+
+    @bounds = joined(halves.first.bounds, halves.second.bounds)
   } else {
-    halves.second.add(item)
+    @items.push(item)
+    @bounds = joined(@bounds, item.bounds())
   }
 }
 
 // The items that share a point with the rectangle, in no particular order.
 pub fn Tree.touching(self, rect: Rect) -> List<Item> {
+  claim every item: Item {
+    result.has(item) == (@has(item) and item.bounds().touches(rect))
+  }
+
   var found = List<Item>()
   @collect(rect, edit found)
   found
 }
 
 fn Tree.collect(self, rect: Rect, edit found: List<Item>) {
+  claim terminates
+  claim every item: Item {
+    found.has(item) == ((old found).has(item) or (@has(item) and item.bounds().touches(rect)))
+  }
+
   bounds = @bounds else return
   if not bounds.touches(rect) { return }
   if @halves is some(halves) {
@@ -81,6 +118,15 @@ fn Tree.collect(self, rect: Rect, edit found: List<Item>) {
 
 // Moves the items that the box intrudes on to `removed`.
 pub fn Tree.remove_around(edit self, box: Rect, edit removed: List<Item>) {
+  claim terminates
+  claim every item: Item {
+    @has(item) == ((old self).has(item) and not box.intrudes_on(item.bounds()))
+  }
+
+  claim every item: Item {
+    removed.has(item) == ((old removed).has(item) or ((old self).has(item) and not @has(item)))
+  }
+
   bounds = @bounds else return
   if not box.intrudes_on(bounds) { return }
   if edit @halves is some(halves) {
@@ -96,6 +142,11 @@ pub fn Tree.remove_around(edit self, box: Rect, edit removed: List<Item>) {
 
 // Whether one of the items contains the rectangle.
 pub fn Tree.holds(self, rect: Rect) -> Bool {
+  claim terminates
+  claim if result {
+    any item: Item { @has(item) and item.bounds().contains(rect) }
+  }
+
   bounds = @bounds else return false
   if not bounds.contains(rect) { return false }
   halves = @halves else return @items.any(item => item.bounds().contains(rect))
@@ -105,8 +156,33 @@ pub fn Tree.holds(self, rect: Rect) -> Bool {
 // The rectangle that the goal prefers, of `so_far` and the items that are within reach. No item
 // serves a goal better than the bounds around it would.
 pub fn Tree.best(self, wanted: Goal, anchor: Point, reach: Int?, so_far: Rect?) -> Rect? {
+  proved require every item: Item {
+    if @has(item) { item.bounds().has_area() }
+  }
+
+  claim terminates
+  claim result == so_far
+    or (result is some(rect)
+      and wanted.prefers(rect, so_far)
+      and nearby.is_in_reach(rect, anchor, reach)
+      and any item: Item { @has(item) and item.bounds() == rect })
+
+  claim every item: Item {
+    if @has(item) and nearby.is_in_reach(item.bounds(), anchor, reach) {
+      not wanted.prefers(item.bounds(), result)
+    }
+  }
+
   bounds = @bounds else return so_far
   if not (nearby.is_within(reach, bounds, anchor) and wanted.prefers(bounds, so_far)) {
+    prove every item: Item {
+      if @has(item) and nearby.is_in_reach(item.bounds(), anchor, reach) {
+        not wanted.prefers(item.bounds(), so_far)
+      }
+    } by {
+      nearby.more_space_is_no_worse(item.bounds(), bounds, so_far, wanted, anchor, reach)
+    }
+
     return so_far
   }
 
@@ -145,6 +221,8 @@ fn most_varied_side<Item: Bounded>(items: [Item]) -> Side {
 }
 
 fn bounds_of<Item: Bounded>(items: [Item]) -> Rect? {
+  claim every item in items { encloses(result, item.bounds()) }
+
   var bounds: Rect? = none
   for item in items { bounds = joined(bounds, item.bounds()) }
   bounds

@@ -1,7 +1,7 @@
 // Captions that are placed together take turns. This says in what order, and what one gets at its
 // turn.
 
-import ./geometry { Point, Rect, is_empty, is_room, max_coordinate }
+import ./geometry { Point, Rect, are_alike_in, is_empty, is_room, max_coordinate }
 import ./goal { Goal, Label }
 import ./nearby { is_in_reach }
 import ./rooms { LeastSize }
@@ -73,12 +73,17 @@ fn goes_before(captions: [Caption], index: Size, other: Size) -> Bool {
 
 // The space that these captions take their turns in.
 pub fn space_for(captions: [Caption], gap: Length, frame: Rect, take boxes: List<Rect>) -> Space {
+  claim result.frame == frame and are_alike_in(frame, result.boxes, old boxes)
+  claim every caption in captions { is_made_for(result.least, caption, gap) }
+
   lookups = captions.size + captions.count(caption => caption.last_box is not none)
   Space(frame, boxes, least_size(captions, gap), lookups)
 }
 
 // The least width and the least height of the captions' padded boxes.
 fn least_size(captions: [Caption], gap: Length) -> LeastSize {
+  claim every caption in captions { is_made_for(result, caption, gap) }
+
   var width = Int.max_value(), height = Int.max_value()
   for caption in captions {
     (width, height) = (min(width, caption.width), min(height, caption.height))
@@ -89,8 +94,11 @@ fn least_size(captions: [Caption], gap: Length) -> LeastSize {
 
 // The caption's room in this space and its last box, or none if it can't stay there.
 pub fn try_to_stay(caption: Caption, gap: Length, edit space: Space) -> (Rect, Rect)? {
+  proved require is_made_for(space.least, caption, gap)
+
   claim terminates
-  claim is_stay(result, caption, gap, space.frame, space.all_boxes)
+  claim space.is_like(old space)
+  claim is_stay(result, caption, gap, space.frame, space.boxes)
 
   last = try caption.last_box
   if last.width() != caption.width or last.height() != caption.height { return none }
@@ -109,8 +117,11 @@ pub fn try_to_stay(caption: Caption, gap: Length, edit space: Space) -> (Rect, R
 // The caption's room in this space, and its own box there without the padding, or none if it's
 // left out. This takes no notice of its last box.
 pub fn take_turn(caption: Caption, gap: Length, edit space: Space) -> (Rect, Rect)? {
+  proved require is_made_for(space.least, caption, gap)
+
   claim terminates
-  claim is_fresh_place(result, caption, gap, space.frame, space.all_boxes)
+  claim space.is_like(old space)
+  claim is_fresh_place(result, caption, gap, space.frame, space.boxes)
 
   // No frame is larger than this, and ruling the rest out keeps the padded size from overflowing.
   if max(max(caption.width, caption.height), gap) > 2 * max_coordinate { return none }
@@ -151,6 +162,11 @@ pub spec fn is_turn_order(order: [Size], captions: [Caption]) -> Bool {
     and every j in 0..order.size {
       every i in 0..j { is_earlier(captions, order[i], order[j]) }
     }
+}
+
+// Whether the caption's padded box is at least this size.
+pub spec fn is_made_for(least: LeastSize, caption: Caption, gap: Length) -> Bool {
+  least.width <= caption.width + 2 * gap and least.height <= caption.height + 2 * gap
 }
 
 // A box with each side moved out by the gap, or none if that leaves the range of coordinates.
@@ -224,7 +240,7 @@ spec fn is_fresh_place(
     and is_in_reach(room, caption.anchor, caption.reach)
 }
 
-// The order of the boxes doesn't matter.
+// The order of the boxes doesn't matter, and nor do those that miss the frame.
 pub proof fn same_boxes_same_outcome(
   outcome: (Rect, Rect)?,
   caption: Caption,
@@ -234,8 +250,7 @@ pub proof fn same_boxes_same_outcome(
   a: [Rect],
   b: [Rect],
 ) {
-  require is_outcome(outcome, caption, to_stay, gap, frame, a),
-    every box: Rect { a.has(box) == b.has(box) }
+  require is_outcome(outcome, caption, to_stay, gap, frame, a), are_alike_in(frame, a, b)
 
   claim is_outcome(outcome, caption, to_stay, gap, frame, b)
 

@@ -28,7 +28,9 @@ spec fn Scene.has_reached(
       or asked == order.size
       or captions[order[turn - 1]].rank() < captions[order[asked]].rank())
     and every box: Rect {
-      boxes.has(box) == (own.has(box) or boxes_of(answers).has(box))
+      if box.intrudes_on(@frame) {
+        boxes.has(box) == (own.has(box) or boxes_of(answers).has(box))
+      }
     }
 }
 
@@ -109,7 +111,7 @@ proof fn Scene.answers_one_more(
   }
 
   require every box: Rect {
-    boxes.has(box) == (in_the_way.has(box) or after[index]?.box == box)
+    boxes.has(box) == (in_the_way.has(box) or (before[index] is none and after[index]?.box == box))
   }
 
   claim @has_reached(own, boxes, captions, gap, order, asked, turn + 1, after)
@@ -200,7 +202,9 @@ proof fn Scene.becomes_answered(
 ) {
   require before.size == captions.size, differs_only_at(before, after, index), before[index] is none
   require every box: Rect {
-    boxes.has(box) == (own.has(box) or boxes_of(before).has(box))
+    if box.intrudes_on(@frame) {
+      boxes.has(box) == (own.has(box) or boxes_of(before).has(box))
+    }
   }
 
   require every other in 0..before.size {

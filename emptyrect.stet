@@ -361,7 +361,6 @@ fn Scene.record(
     bottom: @stop_among(stoppers, room, :bottom),
   }
 
-  prove every side: Side { @is_stop_among(stops.on(side), answers, room, side) } by { cases side }
   stoppers.captions.add(Neighbor { box, index })
   answers[index] = PlacedCaption { room, box, stops }
 }

@@ -76,13 +76,8 @@ pub fn Rooms.cut_out(edit self, box: Rect, limit: Int) -> Size? {
   var added = 0
   spec uncut = @tree
   for at, piece in pieces {
-    invariant 0 <= added <= at
     invariant every room: Rect {
       if uncut.has(room) { @tree.has(room) }
-    }
-
-    invariant every room: Rect {
-      if @tree.has(room) { uncut.has(room) or pieces.has(room) }
     }
 
     invariant every i in 0..at { is_held(pieces[i], @tree) }

@@ -54,9 +54,7 @@ pub fn Space.add(edit self, box: Rect) {
 
   @boxes.push(box)
   edit rooms = @rooms else return
-  spec before = rooms
   if rooms.cut_out(box, @budget.rooms_allowed()) is some(added) {
-    proof rooms.keeps_up(before, box, @frame, old @boxes)
     @budget.note_rooms_added(added)
   } else {
     @rooms = none

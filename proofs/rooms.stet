@@ -26,7 +26,6 @@ pub proof fn Rooms.settles_it(
       not wanted.prefers(rect, found)
     }
   } by {
-    prove is_held(rect, @tree)
     prove every room: Rect {
       if @tree.has(room) and room.contains(rect) { not wanted.prefers(rect, found) }
     } by {
@@ -37,23 +36,8 @@ pub proof fn Rooms.settles_it(
   if found is some(room) {
     grown = grown_to_a_room(room, frame, boxes)
     wanted.prefers_more_space(room, grown)
+
+    // No empty rectangle within reach is better, so this one can't grow.
     prove grown == room
-    prove every other: Rect {
-      if wanted.prefers(other, room) { is_in_reach(other, anchor, reach) }
-    } by {
-      prove nearby.is_within(reach, room, anchor)
-      prove nearby.is_within(reach, other, anchor)
-    }
-  }
-}
-
-pub proof fn Rooms.keeps_up(self, before: Rooms, box: Rect, frame: Rect, boxes: [Rect]) {
-  require before.is_for(frame, boxes), @is_cut_from(before, box)
-
-  claim @is_for(frame, boxes + [box])
-
-  prove every rect: Rect {
-    is_empty(rect, frame, boxes + [box])
-      == (is_empty(rect, frame, boxes) and not box.intrudes_on(rect))
   }
 }

@@ -26,8 +26,8 @@ None.
 14. A caption whose padded last box is no longer free is placed as if it had given none.
 15. Of twins, which are captions that differ only in their last boxes, those that can stay go first.
     Otherwise their last boxes decide, even one that's the wrong size or is no longer free.
-16. Labeling every point of a chart of 1920 by 1080 takes under 10 seconds. That goes for a zoomed map
-    of 100,000 places, 3,000 captions with no reach among 20,000 points, and 50,000 points whose
+16. Labeling every point of a chart of 1920 by 1080 takes under 10 seconds. That goes for a zoomed
+    map of 100,000 places, 3,000 captions with no reach among 20,000 points, and 50,000 points whose
     captions have a short reach.
 
 ## Other rules

@@ -126,6 +126,11 @@ fn main() {
 **Give a reach, which keeps a caption from being left behind by a moving point.** With no reach, it
 stays however far its anchor goes.
 
+**A new caption can displace ones that were staying,** if its turn is earlier, as a wider one's is.
+They then move or are left out, and may displace others. To prevent that, give the captions that have
+a last box a higher priority than the new ones. On a crowded chart, a new one is then usually left
+out.
+
 - **When it doesn't stay.** A caption is placed as if it had given no last box if its width or
   height isn't that box's, or if the padded last box is out of reach or is no longer free. It's free
   if a room holds it at the caption's turn, so it's in the frame, and has no obstacle and no earlier
@@ -136,7 +141,8 @@ stays however far its anchor goes.
   any other.
 - **Twins** are captions that differ only in their last boxes. So that your list's order can't
   matter, they're ordered by those: by top, left, right and then bottom, with no last box last. Each
-  is asked to stay in that order, and then the rest are placed in that order.
+  is asked to stay in that order, and then the rest are placed in that order, even if their last
+  boxes are the wrong size.
 
 ## Speed
 Each call sweeps the scene afresh. With n boxes and k rooms it takes O((n + k) log n) time, and only
@@ -152,12 +158,36 @@ they were up to twice as long.
 | 100,000 scattered points, a billion a side | 2,317,395 | 1.1 s |
 | 1,000,000 scattered points, a billion a side | 27,782,310 | 20 s |
 
-`place_captions` looks at every box on each turn, but sweeps only as far from the anchor as it has
-to. Among 20,000 scattered points in 1920 by 1080, it placed 200 captions of 20 by 8 in 0.4 s, where
-separate picks took 10 s (test/captions.stet). A caption that fits nowhere, or whose room is far off
-or reaches across the scene, needs a whole sweep, and can take a little longer than a separate pick.
-A `reach` ends a hopeless search early. A caption that stays takes about as long as one that's placed
-afresh, and one whose last box is no longer free pays for both searches.
+You can give every point a caption, and let `place_captions` leave out those that don't fit. There's
+no need to crop your lists to the frame. It starts by sweeping only the boxes near each caption. Once
+that has cost about ten whole sweeps, it lists the rooms and keeps them up to date. These times are
+for scattered points in a frame of 1920 by 1080, from test/captions.stet and test/every_point.stet.
+
+| Points | Captions | Placed | Time |
+|-|-|-:|-:|
+| 20,000 | 200 of 20 by 8, with no reach | 200 | 0.2 s |
+| 100,000, on a map 400 times the frame's area | One each, 40 by 12, with a reach of 30 | 250 | 0.2 s |
+| 20,000 | 3,000 of about 43 by 13, with no reach | 156 | 0.5 s |
+| 50,000 | One each, 20 by 8, with a reach of 10 | 366 | 0.6 s |
+
+Over 200 calls like the last three, with other layouts of points, caption sizes and priorities, each
+took under 2 s. A caption that stays takes about as long as one that's placed afresh, and one whose
+last box is no longer free pays for both searches.
+
+### What's still slow
+- **Two long, slanted lines side by side.** A slanted segment's chain is a staircase, so two parallel
+  ones are the facing staircases above. They leave too many rooms to list, and each caption between
+  them needs a whole sweep. In a square of 4096, with just (0, 2048) to (2048, 0) and (2048, 4096) to
+  (4096, 2048), 200 captions between them take about a minute. **Give the scene a thickness.** At 8
+  they take under 2 s, though space within 7 of a line may then go unused.
+- **Thousands of captions in a huge frame,** where points leave far more rooms than on a screen. At a
+  billion a side, a tiny caption on each of 20,000 points took 21 s. For 100,000 it took 5 minutes,
+  and over 500 MB. Scale your coordinates to pixels first.
+- **A long reach on a full chart, if some captions are tiny.** Each caption that's left out then
+  looks at the small rooms within its reach. With one caption of no size added to the table's last
+  call, a reach of 100 took 3 s, and one of 1,000 took 41 s. Give a short reach, or none.
+- **Very many boxes.** Each of the first few hundred turns sorts all the boxes in the frame, which
+  for a million takes about 12 s in all.
 
 ## What's proved
 These hold for every scene. A thick chain uses up some space beside its segment, so several of them
@@ -223,7 +253,8 @@ down. At a thickness of 1, or with no segments, any empty rectangle that has som
   A thickness and each of `largest_shaped`'s proportions go from 1 to 2 billion, so 0 panics.
   `nearest`'s sizes go from 0 to 2^56. The other ranges are given above.
 - Time and memory aren't proved, so a call can still take minutes or run out of memory. Nor is
-  it proved that the sweep's tree fits the stack, though it's never more than 64 deep.
+  it proved that the trees fit the stack. The sweep's is never more than 64 deep, and those that
+  `place_captions` keeps are only tested to stay shallow.
 - Above a thickness of 1, a place that's empty but not well clear may be missed. So beside a segment,
   a pick may be none, and a caption may move or be left out, although the box would fit. That goes
   for the default in a frame over 4096 a side: beside the diagonal of a square of 8192, it hides the

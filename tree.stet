@@ -43,7 +43,7 @@ spec fn encloses(outer: Rect?, inner: Rect?) -> Bool {
   outer is some(bounds) and bounds.contains(rect)
 }
 
-// allow(deep-input): each call halves the items.
+// allow(deep-input): each call halves the items, so this never goes more than 64 deep.
 pub fn Tree.new(take items: List<Item>) -> Tree<Item> {
   decreases items.size
 

@@ -55,6 +55,15 @@ test "a caption that stays waits for its turn" {
   ]
 }
 
+test "a new, wider caption displaces one that was staying, unless that has a higher priority" {
+  (scene, last) = (Scene(chart, []), Rect(40, 25, 60, 35))
+  staying = Caption(middle, 20, 10, reach: 0, last_box: last)
+  newcomer = Caption(Point(50, 32), 21, 10, reach: 0)
+  expect scene.place_captions([staying, newcomer]) == [none, placed(Rect(40, 27, 61, 37), chart)]
+  expect scene.place_captions([Caption { ..staying, priority: 1 }, newcomer])
+    == [placed(last, chart), none]
+}
+
 test "a caption stays beside a slanted line" {
   scene = Scene(Rect(0, 0, 40, 40), [:segment(Point(0, 40), Point(40, 0))])
   last = Rect(22, 22, 32, 26)

@@ -1,4 +1,4 @@
-import emptyrect { Caption, CaptionStop, CaptionStops, PlacedCaption, Point, Rect, Scene }
+import emptyrect { Caption, CaptionStop, CaptionStops, Obstacle, PlacedCaption, Point, Rect, Scene }
 
 pub const chart = Rect(0, 0, 100, 60)
 pub const middle = Point(50, 30)
@@ -189,4 +189,54 @@ test "others fit after a caption that's out of reach" {
     placed(Rect(60, 25, 80, 35), Rect(60, 0, 100, 60), left: wall),
     placed(Rect(65, 45, 95, 55), Rect(60, 35, 100, 60), left: wall, top: :neighbors([], [1])),
   ]
+}
+
+test "with no reach, an anchor that's far outside the frame still gets a caption" {
+  captions = [Caption(Point(5000, 30), 30, 10), Caption(Point(90, 30), 20, 10)]
+  expect Scene(chart, []).place_captions(captions) == [
+    placed(Rect(70, 25, 100, 35), chart),
+    placed(Rect(80, 15, 100, 25), Rect(0, 0, 100, 25), bottom: :neighbors([], [0])),
+  ]
+}
+
+test "a caption with no width is in the way like a line" {
+  captions = [Caption(middle, 0, 10, priority: 1), Caption(middle, 30, 10)]
+  expect Scene(chart, []).place_captions(captions, gap: 2) == [
+    placed(Rect(50, 25, 50, 35), chart),
+    placed(Rect(18, 25, 48, 35), Rect(0, 0, 50, 60), right: :neighbors([], [0])),
+  ]
+}
+
+test "in a large frame, the default thickness can leave out a caption that fits" {
+  (frame, diagonal) = (Rect(0, 0, 8192, 8192), Obstacle.segment(Point(0, 8192), Point(8192, 0)))
+  (caption, line) = (Caption(Point(4095, 4097), 10, 4, reach: 0), CaptionStop.neighbors([0], []))
+  expect Scene(frame, [diagonal]).place_captions([caption], gap: 2) == [none]
+  expect Scene(frame, [diagonal], thickness: 1).place_captions([caption], gap: 2)
+    == [placed(Rect(4083, 4091, 4093, 4095), Rect(0, 0, 4095, 4097), right: line, bottom: line)]
+}
+
+// So many are placed that the last ones find their stops in a tree of the obstacles.
+test "captions that tile the frame name the neighbors on each side" {
+  scene = Scene(chart, [:point(Point(500, 500)), :box(Rect(80, 54, 90, 60))])
+  anchors = List.filled_by(100, i => Point(5 + 10 * (i % 10), 3 + 6 * (i / 10)))
+  answers = scene.place_captions(anchors.map(anchor => Caption(anchor, 10, 6, reach: 0)))
+  for index, at in anchors {
+    centered = Rect(at.x - 5, at.y - 3, at.x + 5, at.y + 3)
+    expect answers[index]?.box == if index == 98 { none } else { centered }
+  }
+
+  expect answers[88] == placed(
+    Rect(80, 48, 90, 54),
+    Rect(80, 48, 100, 54),
+    left: :neighbors([], [87]),
+    top: :neighbors([], [78, 79]),
+    bottom: :neighbors([1], []),
+  )
+
+  expect answers[89] == placed(
+    Rect(90, 48, 100, 54),
+    Rect(90, 48, 100, 60),
+    left: :neighbors([1], [88]),
+    top: :neighbors([], [79]),
+  )
 }

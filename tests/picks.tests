@@ -58,6 +58,15 @@ test "the most extreme proportions don't overflow in the largest frame" {
   expect scene.largest_shaped(2 * far, 1)?.box == Rect(-far, 0, far, 1)
 }
 
+test "extreme proportions leave a box with no height or no width" {
+  scene = Scene(Rect(0, 0, 100, 60), [])
+  stops = Stops { left: :frame, top: :frame, right: :frame, bottom: :frame }
+  expect scene.largest_shaped(200, 1)
+    == Placement { room: scene.frame, box: Rect(0, 30, 100, 30), stops }
+  expect scene.largest_shaped(1, 200)
+    == Placement { room: scene.frame, box: Rect(50, 0, 50, 60), stops }
+}
+
 type Term = Int where 1 <= it <= 5
 
 test "the shaped room is the model's, in any order" (seed: u64, width: Term, height: Term) {

@@ -1,6 +1,6 @@
 // Captions that give the box that they were drawn in last time.
 
-import emptyrect { Caption, Obstacle, Point, Rect, Scene }
+import emptyrect { Caption, CaptionStop, Obstacle, Point, Rect, Scene }
 import ./captions { chart, far, lower, middle, placed, upper }
 
 test "a caption stays below its point, though it would go above" {
@@ -69,6 +69,16 @@ test "a caption stays beside a slanted line" {
   last = Rect(22, 22, 32, 26)
   expect scene.place_captions([Caption(Point(20, 20), 10, 4, reach: 0, last_box: last)], gap: 2)
     == [placed(last, Rect(20, 20, 40, 40), left: :neighbors([0], []), top: :neighbors([0], []))]
+}
+
+test "a thick chain keeps a caption from staying beside its line" {
+  (frame, diagonal) = (Rect(0, 0, 40, 40), Obstacle.segment(Point(0, 40), Point(40, 0)))
+  (last, line) = (Rect(22, 22, 32, 26), CaptionStop.neighbors([0], []))
+  caption = Caption(Point(20, 20), 10, 4, last_box: last)
+  expect Scene(frame, [diagonal], thickness: 8).place_captions([caption], gap: 2)
+    == [placed(Rect(12, 10, 22, 14), Rect(0, 0, 24, 16), right: line, bottom: line)]
+
+  expect Scene(frame, [diagonal], thickness: 1).place_captions([caption], gap: 2)[0]?.box == last
 }
 
 test "a caption stays in the opposite corner of the largest frame, if that's within reach" {

@@ -47,3 +47,18 @@ test "a side on the frame names only the frame, and one that rests on nothing na
   stops = scene.stops(Rect(0, 0, 4, 10))
   expect stops.left == :frame and stops.right == :obstacles([])
 }
+
+test "a place that's given four times is one obstacle to the rooms, and four to the stops" {
+  at = Point(30, 30)
+  scene = Scene(Rect(0, 0, 100, 60), [
+    :point(at),
+    :point(at),
+    :segment(at, at),
+    :box(Rect(30, 30, 30, 30)),
+  ])
+  expect scene.rooms().size == 4
+  largest = scene.largest() else panic("there's a room")
+  expect largest.room == Rect(30, 0, 100, 60)
+  expect largest.stops
+    == Stops { left: :obstacles([0, 1, 2, 3]), top: :frame, right: :frame, bottom: :frame }
+}

@@ -1,4 +1,4 @@
-import ./geometry { Coordinate }
+import ./helpers { far }
 import ./model { rectangles_in }
 
 const frame = Rect(-4, -3, 4, 3)
@@ -54,7 +54,6 @@ test "a segment of any length has the same few boxes from either end" (a: Point,
 }
 
 test "a segment is cut off at all four sides of the frame" {
-  far: Coordinate = max_coordinate
   diagonal = (Point(-far, -far), Point(far, far))
   strip = each(Rect(0, -far, 10, far), Rect(-far, 0, far, 10))
   expect cover(diagonal.0, diagonal.1, strip, even(1))
@@ -62,7 +61,6 @@ test "a segment is cut off at all four sides of the frame" {
 }
 
 test "the longest segment is exact where it passes through a small frame" {
-  far: Coordinate = max_coordinate
   (a, b) = (Point(-far, far - 1), Point(far, -far))
   boxes = cover(a, b, frame, even(1))
   for rect in rectangles_in(frame) {

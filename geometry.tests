@@ -1,6 +1,6 @@
-const room = Rect(0, 0, 10, 6)
+import ./helpers { dot }
 
-fn dot(x: Coordinate, y: Coordinate) -> Rect { Rect(x, y, x, y) }
+const room = Rect(0, 0, 10, 6)
 
 expect Rect.between(Point(10, 0), Point(0, 6)) == room
 expect (room.width(), room.height(), room.area()) == (10, 6, 60)

@@ -1,4 +1,5 @@
 import ./goal { Label }
+import ./helpers { dot }
 
 const frame = Rect(0, 0, 2000, 4)
 
@@ -28,11 +29,11 @@ test "the furthest box of all can still cut a room short, or leave it too small"
 }
 
 test "a box's room is the largest that holds it, and not the largest of all" {
-  (chart, dot) = (Rect(0, 0, 100, 60), Rect(60, 40, 60, 40))
-  expect room_holding(Rect(70, 5, 90, 15), chart, [dot]) == Rect(0, 0, 100, 40)
-  expect room_holding(Rect(70, 45, 90, 55), chart, [dot]) == Rect(60, 0, 100, 60)
-  expect room_holding(Rect(50, 35, 70, 45), chart, [dot]) is none
-  expect room_holding(Rect(90, 5, 101, 15), chart, [dot]) is none
+  (chart, boxes) = (Rect(0, 0, 100, 60), [dot(60, 40)])
+  expect room_holding(Rect(70, 5, 90, 15), chart, boxes) == Rect(0, 0, 100, 40)
+  expect room_holding(Rect(70, 45, 90, 55), chart, boxes) == Rect(60, 0, 100, 60)
+  expect room_holding(Rect(50, 35, 70, 45), chart, boxes) is none
+  expect room_holding(Rect(90, 5, 101, 15), chart, boxes) is none
 }
 
 test "the furthest box of all can still cut a held box's room short, or be in the box" {

@@ -1,16 +1,14 @@
 import random { Rng }
+import ./helpers { BoxRange, dot }
 import ./nearby
 
 const frame = Rect(0, 0, 40, 30)
 
 // Many are just points or lines, and some are outside the frame.
-fn random_box(edit rng: Rng) -> Rect {
-  (left, top) = (rng.below(44) - 3, rng.below(34) - 3)
-  Rect(left, top, left + rng.below(4), top + rng.below(3))
-}
+const small_boxes = BoxRange { corners: Rect(-3, -3, 40, 30), max_width: 3, max_height: 2 }
 
 fn random_rooms(edit rng: Rng) -> (List<Rect>, Rooms) {
-  boxes = List.filled_by(rng.below(60), _ => random_box(edit rng))
+  boxes = List.filled_by(rng.below(60), _ => small_boxes.draw(edit rng))
   least = LeastSize { width: rng.below(6), height: rng.below(6) }
   (boxes, Rooms.among(frame, boxes, least, Int.max_value()) else panic("there's no limit"))
 }
@@ -19,7 +17,7 @@ test "cutting a box out leaves just the rooms that a new sweep finds" (seed: u64
   var rng = random.new(seed)
   var (boxes, rooms) = random_rooms(edit rng)
   for _ in 0..30 {
-    box = random_box(edit rng)
+    box = small_boxes.draw(edit rng)
     before = rooms.tree.touching(frame)
     added = rooms.cut_out(box, Int.max_value())
     boxes.push(box)
@@ -45,13 +43,13 @@ test "the best room is the one that a sweep picks" (seed: u64) {
 }
 
 test "the limit counts every room, even one that's too small to keep" {
-  (dot, least) = (Rect(9, 9, 9, 9), LeastSize { width: each(0, 99), height: 0 })
-  expect Rooms.among(frame, [dot], least, 4) is not none
-  expect Rooms.among(frame, [dot], least, 3) is none
+  least = LeastSize { width: each(0, 99), height: 0 }
+  expect Rooms.among(frame, [dot(9, 9)], least, 4) is not none
+  expect Rooms.among(frame, [dot(9, 9)], least, 3) is none
 }
 
 test "cutting gives up if it would add more rooms than its limit" {
   var rooms = Rooms.among(frame, [], LeastSize { width: 0, height: 0 }, 1) else panic("there's one")
   (limit, expected) = each((4, some(4)), (3, none))
-  expect rooms.cut_out(Rect(9, 9, 9, 9), limit) == expected
+  expect rooms.cut_out(dot(9, 9), limit) == expected
 }

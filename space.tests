@@ -1,14 +1,18 @@
-import random { Rng }
+import random
+import ./helpers { BoxRange, dot }
 
 const any_size = LeastSize { width: 0, height: 0 }
+
+// Some are outside the frame, or only touch it.
+const small_boxes = BoxRange { corners: Rect(-5, -5, 40, 30), max_width: 4, max_height: 4 }
 
 test "the same rooms are found before and after they're listed" (seed: u64) {
   var rng = random.new(seed)
   frame = Rect(0, 0, 40, 30)
-  var boxes = List.filled_by(rng.below(30), _ => random_box(edit rng))
+  var boxes = List.filled_by(rng.below(30), _ => small_boxes.draw(edit rng))
   var space = Space(frame, boxes, any_size, 1000)
   for _ in 0..20 {
-    box = random_box(edit rng)
+    box = small_boxes.draw(edit rng)
     label = Label { anchor: Point(box.left, box.top), width: rng.below(9), height: rng.below(9) }
     expect space.nearest_room(label, none) == Goal.near(label).best_room(frame, boxes)
     expect space.room_holding(box) == Goal.holding(box).best_room(frame, boxes)
@@ -17,15 +21,9 @@ test "the same rooms are found before and after they're listed" (seed: u64) {
   }
 }
 
-// Some are outside the frame, or only touch it.
-fn random_box(edit rng: Rng) -> Rect {
-  (left, top) = (rng.below(46) - 5, rng.below(36) - 5)
-  Rect(left, top, left + rng.below(5), top + rng.below(5))
-}
-
 test "the list is given up if boxes keep leaving too many new rooms" {
   // There's a room above each step of the diagonal, and they all reach the top right corner.
-  diagonal = List.filled_by(500, i => Rect(10 + i, 10 + i, 10 + i, 10 + i))
+  diagonal = List.filled_by(500, i => dot(10 + i, 10 + i))
   var space = Space(Rect(0, 0, 9000, 9000), diagonal, any_size, 1000)
   label = Label { anchor: Point(8000, 5), width: 2, height: 2 }
   for _ in 0..200 {

@@ -1,10 +1,9 @@
 import random
-import ./geometry { Point, max_coordinate }
+import ./geometry { Point }
+import ./helpers { dot, far }
 import ./model
 
 const frame = Rect(0, 0, 10, 10)
-
-fn dot(x: Coordinate, y: Coordinate) -> Rect { Rect(x, y, x, y) }
 
 fn expect_model(within: Rect, boxes: [Rect]) {
   expected = model.maximal_rectangles(within, r => boxes.all(box => model.avoids_box(r, box)))
@@ -28,7 +27,6 @@ test "a room that rests on several boxes is listed once" {
 }
 
 test "the frame may be as large as coordinates go" {
-  far = max_coordinate
   expect all_rooms(Rect(-far, -far, far, far), [Rect(-far, 0, 0, far)])
     == [Rect(-far, -far, far, 0), Rect(0, -far, far, far)]
 }

@@ -1,10 +1,8 @@
-import random { Rng }
+import random
+import ./helpers { BoxRange, dot }
 
 // These are small and close together, so that many are alike, are just points, or only touch.
-fn random_rect(edit rng: Rng) -> Rect {
-  (left, top) = (rng.below(20), rng.below(20))
-  Rect(left, top, left + rng.below(6), top + rng.below(6))
-}
+const small_boxes = BoxRange { corners: Rect(0, 0, 19, 19), max_width: 5, max_height: 5 }
 
 fn in_order(rects: [Rect]) -> List<Rect> {
   rects.sorted_by(r => (r.left, r.top, r.right, r.bottom))
@@ -12,10 +10,10 @@ fn in_order(rects: [Rect]) -> List<Rect> {
 
 test "a tree finds what a plain list does, as items are added" (seed: u64) {
   var rng = random.new(seed)
-  var plain = List.filled_by(rng.below(100), _ => random_rect(edit rng))
+  var plain = List.filled_by(rng.below(100), _ => small_boxes.draw(edit rng))
   var tree = Tree(plain)
   for _ in 0..150 {
-    rect = random_rect(edit rng)
+    rect = small_boxes.draw(edit rng)
     expect in_order(tree.touching(rect)) == in_order(plain.filter(item => item.touches(rect)))
     tree.add(rect)
     plain.push(rect)
@@ -30,6 +28,6 @@ fn depth(tree: Tree<Rect>) -> Int {
 test "a tree stays shallow when its items come in order, or are all alike" {
   var tree = Tree<Rect>.new([])
   step = each(-1, 0, 1)
-  for i in 0..4096 { tree.add(Rect(step * i, 0, step * i, 0)) }
+  for i in 0..4096 { tree.add(dot(step * i, 0)) }
   expect 7 <= depth(tree) <= 16
 }

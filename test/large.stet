@@ -59,7 +59,7 @@ fn run(name: Str, scene: Scene, expected_rooms: Int?) {
 
 fn scattered(frame: Rect, n: Int) -> Scene {
   var rng = random.new(1)
-  Scene(frame, List.filled_by(n, _ => dot(rng.below(frame.right), rng.below(frame.bottom))))
+  of_points(frame, List.filled_by(n, _ => Point(rng.below(frame.right), rng.below(frame.bottom))))
 }
 
 fn line_chart(n: Int) -> Scene {
@@ -88,12 +88,12 @@ fn stripes(n: Int) -> Scene {
 
 // Many obstacles share each row and each column.
 fn grid(side: Int) -> Scene {
-  Scene(huge, List.filled_by(side * side, i => dot(1 + i % side, 1 + i / side)))
+  of_points(huge, List.filled_by(side * side, i => Point(1 + i % side, 1 + i / side)))
 }
 
 // There are n + 1 rooms above it, below it, across it and down it, and four of those are counted
 // twice. The rooms on the frame's bottom nest n deep.
-fn diagonal(n: Int) -> Scene { Scene(huge, List.filled_by(n, i => dot(1 + i, 1 + i))) }
+fn diagonal(n: Int) -> Scene { of_points(huge, List.filled_by(n, i => Point(1 + i, 1 + i))) }
 
 // Each bar crosses every tooth, and hangs lower than the last without leaving a room.
 fn comb(n: Int) -> Scene {
@@ -104,9 +104,11 @@ fn comb(n: Int) -> Scene {
 
 // Each step of one staircase makes a room with each step of the other.
 fn staircases(n: Int) -> Scene {
-  upper = List.filled_by(n, i => dot(1 + i, n - i))
-  lower = List.filled_by(n, i => dot(n + 1 + i, 2 * n - i))
-  Scene(huge, upper + lower)
+  upper = List.filled_by(n, i => Point(1 + i, n - i))
+  lower = List.filled_by(n, i => Point(n + 1 + i, 2 * n - i))
+  of_points(huge, upper + lower)
 }
 
-fn dot(x: Int, y: Int) -> Obstacle { :point(Point(x, y)) }
+fn of_points(frame: Rect, points: [Point]) -> Scene {
+  Scene(frame, points.map(point => Obstacle.point(point)))
+}

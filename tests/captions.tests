@@ -1,21 +1,6 @@
-import emptyrect { Caption, CaptionStop, CaptionStops, Obstacle, PlacedCaption, Point, Rect, Scene }
-
-pub const chart = Rect(0, 0, 100, 60)
-pub const middle = Point(50, 30)
-pub const upper = Rect(0, 0, 100, 30)
-pub const lower = Rect(0, 30, 100, 60)
-pub const far = 1_000_000_000
-
-pub fn placed(
-  box: Rect,
-  room: Rect,
-  left: CaptionStop = :frame,
-  top: CaptionStop = :frame,
-  right: CaptionStop = :frame,
-  bottom: CaptionStop = :frame,
-) -> PlacedCaption? {
-  PlacedCaption { room, box, stops: CaptionStops { left, top, right, bottom } }
-}
+import emptyrect { Caption, CaptionStop, Obstacle, Point, Rect, Scene }
+import ../helpers { far }
+import ./chart { chart, lower, middle, placed, upper }
 
 test "three captions that are alike go above their point, below it, and above the first" {
   caption = Caption(middle, 30, 10)

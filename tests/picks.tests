@@ -1,9 +1,8 @@
-import emptyrect { Obstacle, Placement, Point, Rect, Scene, Stops }
+import emptyrect { Placement, Point, Rect, Scene, Stops }
+import ../helpers { far }
 import ./scenes { model_rooms, random_scene, shuffled }
 
 const square = Rect(0, 0, 10, 10)
-
-fn dot(x: Int, y: Int) -> Obstacle { :point(Point(x, y)) }
 
 // Of rooms that are equally good, the one that README.md says is picked.
 fn tie_winner(rooms: [Rect]) -> Rect? {
@@ -11,7 +10,7 @@ fn tie_winner(rooms: [Rect]) -> Rect? {
 }
 
 test "the largest room comes with its stops" {
-  expect Scene(square, [dot(3, 4)]).largest() == Placement {
+  expect Scene(square, [:point(Point(3, 4))]).largest() == Placement {
     room: Rect(3, 0, 10, 10),
     box: Rect(3, 0, 10, 10),
     stops: Stops { left: :obstacles([0]), top: :frame, right: :frame, bottom: :frame },
@@ -26,7 +25,7 @@ test "a frame that's flat or covered has no largest room" {
 test "a tie goes to the higher room, then the one further left, then the wider" {
   expect Scene(square, [:box(Rect(0, 5, 10, 5))]).largest()?.room == Rect(0, 0, 10, 5)
   expect Scene(square, [:box(Rect(5, 0, 5, 10))]).largest()?.room == Rect(0, 0, 5, 10)
-  expect Scene(square, [dot(5, 5)]).largest()?.room == Rect(0, 0, 10, 5)
+  expect Scene(square, [:point(Point(5, 5))]).largest()?.room == Rect(0, 0, 10, 5)
 }
 
 test "the largest room is the model's, in any order of the obstacles" (seed: u64) {
@@ -37,7 +36,7 @@ test "the largest room is the model's, in any order of the obstacles" (seed: u64
 }
 
 test "a banner and a tower go in different rooms" {
-  scene = Scene(square, [dot(3, 4)])
+  scene = Scene(square, [:point(Point(3, 4))])
   banner = scene.largest_shaped(5, 1) else panic("there's a room")
   expect (banner.room, banner.box) == (Rect(0, 4, 10, 10), Rect(0, 6, 10, 8))
   tower = scene.largest_shaped(1, 5) else panic("there's a room")
@@ -52,7 +51,6 @@ test "shaped boxes are compared before they're rounded" {
 }
 
 test "the most extreme proportions don't overflow in the largest frame" {
-  far = 1_000_000_000
   scene = Scene(Rect(-far, -far, far, far), [])
   expect scene.largest_shaped(2 * far, 2 * far)?.box == scene.frame
   expect scene.largest_shaped(2 * far, 1)?.box == Rect(-far, 0, far, 1)
@@ -104,67 +102,65 @@ test "a caption goes in the nearest room that's big enough" {
 }
 
 // The room and the box that `nearest` picks.
-fn placed(scene: Scene, anchor: Point, width: Size, height: Size) -> (Rect, Rect) {
+fn room_and_box(scene: Scene, anchor: Point, width: Size, height: Size) -> (Rect, Rect) {
   found = scene.nearest(anchor, width, height) else panic("it fits")
   (found.room, found.box)
 }
 
 test "a box goes in its centered place if that's free, though a larger room is as near" {
-  expect Scene(Rect(0, 0, 100, 100), [dot(40, 5)]).nearest(Point(50, 5), 10, 10) == Placement {
-    room: Rect(40, 0, 100, 100),
-    box: Rect(45, 0, 55, 10),
-    stops: Stops { left: :obstacles([0]), top: :frame, right: :frame, bottom: :frame },
-  }
+  expect Scene(Rect(0, 0, 100, 100), [:point(Point(40, 5))]).nearest(Point(50, 5), 10, 10)
+    == Placement {
+      room: Rect(40, 0, 100, 100),
+      box: Rect(45, 0, 55, 10),
+      stops: Stops { left: :obstacles([0]), top: :frame, right: :frame, bottom: :frame },
+    }
 }
 
 test "a wide caption goes above its data point, and not beside it" {
-  scene = Scene(Rect(0, 0, 100, 60), [dot(80, 30)])
-  expect placed(scene, Point(80, 30), 30, 12) == (Rect(0, 0, 100, 30), Rect(65, 18, 95, 30))
+  scene = Scene(Rect(0, 0, 100, 60), [:point(Point(80, 30))])
+  expect room_and_box(scene, Point(80, 30), 30, 12) == (Rect(0, 0, 100, 30), Rect(65, 18, 95, 30))
 }
 
 test "a nearer room wins, though another would shift the box less" {
   scene = Scene(Rect(0, 0, 100, 100), [:box(Rect(0, 0, 50, 52))])
-  expect placed(scene, Point(50, 50), 40, 4) == (Rect(50, 0, 100, 100), Rect(50, 48, 90, 52))
+  expect room_and_box(scene, Point(50, 50), 40, 4) == (Rect(50, 0, 100, 100), Rect(50, 48, 90, 52))
 }
 
 test "a shift of 3 across and 4 down is less than one of 6 down" {
-  scene = Scene(Rect(0, 0, 40, 40), [dot(26, 18), dot(18, 20)])
-  expect placed(scene, Point(20, 20), 10, 12) == (Rect(18, 18, 40, 40), Rect(18, 18, 28, 30))
+  scene = Scene(Rect(0, 0, 40, 40), [:point(Point(26, 18)), :point(Point(18, 20))])
+  expect room_and_box(scene, Point(20, 20), 10, 12) == (Rect(18, 18, 40, 40), Rect(18, 18, 28, 30))
 }
 
 test "a shift of 7 across is less than one of 6 across and 5 down" {
-  scene = Scene(Rect(0, 0, 40, 40), [dot(21, 17), dot(22, 28)])
-  expect placed(scene, Point(20, 20), 16, 16) == (Rect(0, 0, 21, 40), Rect(5, 12, 21, 28))
+  scene = Scene(Rect(0, 0, 40, 40), [:point(Point(21, 17)), :point(Point(22, 28))])
+  expect room_and_box(scene, Point(20, 20), 16, 16) == (Rect(0, 0, 21, 40), Rect(5, 12, 21, 28))
 }
 
 test "an odd size is shifted from a place that has its extra unit below or on the right" {
-  wide = Scene(Rect(0, 0, 40, 40), [dot(15, 20)])
-  expect placed(wide, Point(20, 20), 16, 5) == (Rect(0, 20, 40, 40), Rect(12, 20, 28, 25))
-  tall = Scene(Rect(0, 0, 40, 40), [dot(20, 15)])
-  expect placed(tall, Point(20, 20), 5, 16) == (Rect(20, 0, 40, 40), Rect(20, 12, 25, 28))
+  wide = Scene(Rect(0, 0, 40, 40), [:point(Point(15, 20))])
+  expect room_and_box(wide, Point(20, 20), 16, 5) == (Rect(0, 20, 40, 40), Rect(12, 20, 28, 25))
+  tall = Scene(Rect(0, 0, 40, 40), [:point(Point(20, 15))])
+  expect room_and_box(tall, Point(20, 20), 5, 16) == (Rect(20, 0, 40, 40), Rect(20, 12, 25, 28))
 }
 
 test "the shift decides between rooms that are equally far, at the limits of the coordinates" {
-  far = 1_000_000_000
   scene = Scene(Rect(-far, -far, far, far), [:box(Rect(-far, -far, far - 100, far - 100))])
-  expect placed(scene, Point(-far, -far), 30, 12)
+  expect room_and_box(scene, Point(-far, -far), 30, 12)
     == (Rect(-far, far - 100, far, far), Rect(-far, far - 100, -far + 30, far - 88))
 
-  expect placed(scene, Point(-far, -far), 12, 30)
+  expect room_and_box(scene, Point(-far, -far), 12, 30)
     == (Rect(far - 100, -far, far, far), Rect(far - 100, -far, far - 88, -far + 30))
 }
 
 test "huge shifts are told apart when their squares differ by 1" {
   // Both rooms shift the box by 2 * far - 99 one way. The one on the right, which would win a tie,
   // also shifts it down by 1.
-  far = 1_000_000_000
   scene = Scene(Rect(-far, -far, far, far - 50), [:box(Rect(-far, -far, far - 99, far - 100))])
   expect scene.largest()?.room == Rect(far - 99, -far, far, far - 50)
   expect scene.nearest(Point(1 - far, -far), 2, 2)?.room == Rect(-far, far - 100, far, far - 50)
 }
 
 test "a box may be as large as the largest frame, and a larger one doesn't fit" {
-  far = 1_000_000_000
   scene = Scene(Rect(-far, -far, far, far), [])
   anchor = Point(each(-far, far), each(-far, far))
   expect scene.nearest(anchor, 2 * far, 2 * far)?.box == scene.frame
@@ -186,7 +182,6 @@ test "the README's example gives what it says" {
 }
 
 test "the anchor may be as far from the room as coordinates go" {
-  far = 1_000_000_000
   corner = Rect(far - 1, far - 1, far, far)
   expect Scene(corner, []).nearest(Point(-far, -far), 1, 1)?.box == corner
 }

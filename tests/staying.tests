@@ -1,7 +1,8 @@
 // Captions that give the box that they were drawn in last time.
 
 import emptyrect { Caption, CaptionStop, Obstacle, Point, Rect, Scene }
-import ./captions { chart, far, lower, middle, placed, upper }
+import ../helpers { far }
+import ./chart { chart, lower, middle, placed, upper }
 
 test "a caption stays below its point, though it would go above" {
   (scene, last) = (Scene(chart, [:point(middle)]), Rect(35, 32, 65, 42))

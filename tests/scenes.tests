@@ -1,4 +1,4 @@
-// Small scenes for the tests beside this file, and what the model makes of them.
+// Random scenes for the tests beside this file, and what the model makes of them.
 
 import emptyrect { Obstacle, Point, Rect, Scene }
 import random
@@ -19,6 +19,27 @@ pub fn random_scene(seed: u64) -> Scene {
   }
 
   Scene(frame, obstacles)
+}
+
+// A small scene, with its own thickness half of the time.
+pub fn small_scene(seed: u64) -> Scene {
+  scene = random_scene(seed)
+  Scene(scene.frame, scene.obstacles, if seed % 2 == 0 { none } else { 3 })
+}
+
+// Enough obstacles that a caption's turn can end before it has swept them all.
+pub fn crowded_scene(seed: u64) -> Scene {
+  var rng = random.new(seed), obstacles = List<Obstacle>()
+  for _ in 0..100 + rng.below(500) {
+    a = Point(rng.below(64) - 2, rng.below(44) - 2)
+    obstacles.push(match rng.below(12) {
+      0 => :box(Rect(a.x, a.y, a.x + rng.below(8), a.y + rng.below(8)))
+      1 => :segment(a, Point(a.x + rng.below(21) - 10, a.y + rng.below(21) - 10))
+      else => :point(a)
+    })
+  }
+
+  Scene(Rect(0, 0, 60, 40), obstacles, thickness: 1 + rng.below(2))
 }
 
 // The same obstacles in another order, with each segment drawn from its other end.

@@ -7,7 +7,7 @@ import ./emptyrect {
 }
 import ./geometry { grown_to_a_room, is_empty, is_room, max_coordinate, rests }
 import ./goal { Goal, Label, Shape, comes_as_near, holds_as_much, squared_shift, wins_tie }
-import ./nearby { is_in_reach }
+import ./request { is_in_reach }
 import ./sweep { is_in_order }
 import ./turns { is_earlier, is_outcome, is_turn_order, with_padding }
 

@@ -4,9 +4,9 @@
 // those is now to the left of the box, above it, to its right or below it, so each leaves up to
 // four pieces.
 
-import ./geometry { Point, Rect, grown_to_a_room, is_empty, is_room }
+import ./geometry { Rect, grown_to_a_room, is_empty, is_room }
 import ./goal { Goal }
-import ./nearby { is_answer, is_in_reach }
+import ./request { Request }
 import ./sweep { Sweep }
 import ./tree { Tree }
 
@@ -55,11 +55,20 @@ pub fn Rooms.among(frame: Rect, take boxes: List<Rect>, least: LeastSize, limit:
 }
 
 // The best room for the goal of those that are within reach.
-pub fn Rooms.best(self, wanted: Goal, anchor: Point, reach: Int?) -> Rect? {
+pub fn Rooms.best(self, request: Request) -> Rect? {
   claim terminates
-  claim @has_none_better(result, wanted, anchor, reach)
+  claim @has_none_better(result, request)
 
-  @tree.best(wanted, anchor, reach, none)
+  // So the tree may skip all that's inside a rectangle that isn't preferred.
+  prove every inner: Rect, outer: Rect, rival: Rect? {
+    if inner.has_area() and outer.contains(inner) and request.prefers(inner, rival) {
+      request.prefers(outer, rival)
+    }
+  } by {
+    request.more_space_is_no_worse(inner, outer, rival)
+  }
+
+  @tree.best(request, none)
 }
 
 // Takes a box's space out of the rooms, and returns how many new ones that left. If that would be
@@ -187,17 +196,8 @@ pub spec fn Rooms.is_cut_from(self, before: Rooms, box: Rect) -> Bool {
 }
 
 // Whether what was found is the best in the list that's within reach.
-pub spec fn Rooms.has_none_better(
-  self,
-  found: Rect?,
-  wanted: Goal,
-  anchor: Point,
-  reach: Int?,
-) -> Bool {
-  (if found is some(room) {
-    @tree.has(room) and wanted.score(room) is not none and is_in_reach(room, anchor, reach)
-  })
-    and every other: Rect {
-      if @tree.has(other) and is_in_reach(other, anchor, reach) { not wanted.prefers(other, found) }
-    }
+pub spec fn Rooms.has_none_better(self, found: Rect?, request: Request) -> Bool {
+  (if found is some(room) { @tree.has(room) and request.accepts(room) }) and every other: Rect {
+    if @tree.has(other) { not request.prefers(other, found) }
+  }
 }

@@ -1,6 +1,7 @@
 import random { Rng }
+import ./geometry { Point }
 import ./helpers { BoxRange, dot }
-import ./nearby
+import ./request { is_within }
 
 const frame = Rect(0, 0, 40, 30)
 
@@ -35,10 +36,10 @@ test "the best room is the one that a sweep picks" (seed: u64) {
     label = goal.Label { anchor, width: 5 + rng.below(6), height: 5 + rng.below(6) }
     held = Rect(anchor.x, anchor.y, anchor.x + 5, anchor.y + 5)
     nearest = Goal.near(label).best_room(frame, boxes)
-    is_near = nearest is some(room) and nearby.is_within(reach, room, anchor)
-    expect rooms.best(:near(label), anchor, none) == nearest
-    expect rooms.best(:near(label), anchor, reach) == if is_near { nearest } else { none }
-    expect rooms.best(:holding(held), anchor, none) == Goal.holding(held).best_room(frame, boxes)
+    is_near = nearest is some(room) and is_within(reach, room, anchor)
+    expect rooms.best(:nearest(label, none)) == nearest
+    expect rooms.best(:nearest(label, reach)) == if is_near { nearest } else { none }
+    expect rooms.best(:holding(held)) == Goal.holding(held).best_room(frame, boxes)
   }
 }
 

@@ -5,9 +5,10 @@
 // quick. Both give the same room, so the choice between them only affects the speed.
 
 import ./budget { Budget }
-import ./geometry { Point, Rect, are_alike_in, is_empty }
+import ./geometry { Rect, are_alike_in, is_empty }
 import ./goal { Goal, Label }
-import ./nearby { is_answer }
+import ./nearby
+import ./request { Request }
 import ./rooms { LeastSize, Rooms }
 
 // Facing staircases have too many rooms to list. Scattered points have under 30 for each box.
@@ -67,11 +68,11 @@ pub fn Space.nearest_room(edit self, label: Label, reach: Int?) -> Rect? {
 
   claim terminates
   claim @is_like(old self)
-  claim is_answer(result, :near(label), label.anchor, reach, @frame, @boxes)
+  claim Request.nearest(label, reach).has_answer(result, @frame, @boxes)
 
   if @too_large.any(other => is_as_large(label, other)) { return none }
 
-  found = @best_room(:near(label), label.anchor, reach)
+  found = @best_room(:nearest(label, reach))
   if found is none and reach is none {
     @too_large.retain(other => not is_as_large(other, label))
 
@@ -98,17 +99,15 @@ pub fn Space.room_holding(edit self, held: Rect) -> Rect? {
     every rect: Rect { not (is_empty(rect, @frame, @boxes) and rect.contains(held)) }
   }
 
-  middle = Point((held.left + held.right) / 2, (held.top + held.bottom) / 2)
-  @best_room(:holding(held), middle, none)
+  @best_room(:holding(held))
 }
 
-fn Space.best_room(edit self, wanted: Goal, anchor: Point, reach: Int?) -> Rect? {
-  proved require @least.suits(wanted)
-  proved require reach is none or (wanted is :near(label) and label.anchor == anchor)
+fn Space.best_room(edit self, request: Request) -> Rect? {
+  proved require @least.suits(request.goal())
 
   claim terminates
   claim @is_like(old self)
-  claim is_answer(result, wanted, anchor, reach, @frame, @boxes)
+  claim request.has_answer(result, @frame, @boxes)
 
   if @rooms is none and @budget.favors_list(@boxes.size) {
     @rooms = Rooms.among(@frame, @boxes, @least, max_rooms_per_box * @boxes.size)
@@ -116,13 +115,13 @@ fn Space.best_room(edit self, wanted: Goal, anchor: Point, reach: Int?) -> Rect?
   }
 
   if @rooms is some(rooms) {
-    found = rooms.best(wanted, anchor, reach)
-    proof rooms.settles_it(found, wanted, anchor, reach, @frame, @boxes)
+    found = rooms.best(request)
+    proof rooms.settles_it(request, found, @frame, @boxes)
     @budget.note_lookup()
     return found
   }
 
-  (found, swept) = nearby.search(wanted, anchor, reach, @frame, @boxes)
+  (found, swept) = nearby.search(request, @frame, @boxes)
   @budget.note_search(@boxes.size, swept)
   found
 }

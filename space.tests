@@ -1,4 +1,5 @@
 import random
+import ./geometry { Point }
 import ./helpers { BoxRange, dot }
 
 const any_size = LeastSize { width: 0, height: 0 }

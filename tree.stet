@@ -3,9 +3,7 @@
 // A node is built again once as many items have been added to it as it started with, so the tree
 // stays balanced whatever order they come in.
 
-import ./geometry { Coordinate, Point, Rect, Side, max_coordinate }
-import ./goal { Goal }
-import ./nearby
+import ./geometry { Coordinate, Rect, Side, max_coordinate }
 
 // How many items a leaf starts with at most. This only affects the speed.
 const leaf_size = 16
@@ -15,6 +13,10 @@ pub trait Bounded: Plain + Equal { bounds(self) -> Rect uses nothing }
 pub Rect is Bounded {
   fn bounds(self) -> Rect { self }
 }
+
+// Says whether a rectangle is better than its rival. With no rival, that's whether it will do at
+// all.
+pub trait Judge { prefers(self, rect: Rect, rival: Rect?) -> Bool uses nothing }
 
 pub type Tree<Item: Bounded> {
   bounds: Rect?,      // This is none if there are no items.
@@ -153,53 +155,45 @@ pub fn Tree.holds(self, rect: Rect) -> Bool {
   halves.first.holds(rect) or halves.second.holds(rect)
 }
 
-// The rectangle that the goal prefers, of `so_far` and the items that are within reach. No item
-// serves a goal better than the bounds around it would.
-pub fn Tree.best(self, wanted: Goal, anchor: Point, reach: Int?, so_far: Rect?) -> Rect? {
-  proved require every item: Item {
-    if @has(item) { item.bounds().has_area() }
+// The rectangle that the judge prefers, of `so_far` and the items'. The search skips a node unless
+// its bounds are preferred, so a rectangle has to beat whatever an item inside it does.
+pub fn Tree.best(self, judge: any Judge, so_far: Rect?) -> Rect? {
+  proved require every item: Item, outer: Rect, rival: Rect? {
+    if @has(item) and outer.contains(item.bounds()) and judge.prefers(item.bounds(), rival) {
+      judge.prefers(outer, rival)
+    }
+  }
+
+  proved require every a: Rect { not judge.prefers(a, a) }
+  proved require every a: Rect, b: Rect, c: Rect? {
+    if judge.prefers(a, b) and judge.prefers(b, c) { judge.prefers(a, c) }
   }
 
   claim terminates
   claim result == so_far
     or (result is some(rect)
-      and wanted.prefers(rect, so_far)
-      and nearby.is_in_reach(rect, anchor, reach)
+      and judge.prefers(rect, so_far)
       and any item: Item { @has(item) and item.bounds() == rect })
 
   claim every item: Item {
-    if @has(item) and nearby.is_in_reach(item.bounds(), anchor, reach) {
-      not wanted.prefers(item.bounds(), result)
-    }
+    if @has(item) { not judge.prefers(item.bounds(), result) }
   }
 
   bounds = @bounds else return so_far
-  if not (nearby.is_within(reach, bounds, anchor) and wanted.prefers(bounds, so_far)) {
-    prove every item: Item {
-      if @has(item) and nearby.is_in_reach(item.bounds(), anchor, reach) {
-        not wanted.prefers(item.bounds(), so_far)
-      }
-    } by {
-      nearby.more_space_is_no_worse(item.bounds(), bounds, so_far, wanted, anchor, reach)
-    }
-
-    return so_far
-  }
-
+  if not judge.prefers(bounds, so_far) { return so_far }
   if @halves is some(halves) {
     // The more promising half goes first, since what's found there often rules out the other.
     Halves { first: a, second: b, .. } = halves
-    if b.bounds is some(other) and wanted.prefers(other, a.bounds) {
-      return a.best(wanted, anchor, reach, b.best(wanted, anchor, reach, so_far))
+    if b.bounds is some(other) and judge.prefers(other, a.bounds) {
+      return a.best(judge, b.best(judge, so_far))
     }
 
-    return b.best(wanted, anchor, reach, a.best(wanted, anchor, reach, so_far))
+    return b.best(judge, a.best(judge, so_far))
   }
 
   var best = so_far
   for item in @items {
-    rect = item.bounds()
-    if wanted.prefers(rect, best) and nearby.is_within(reach, rect, anchor) { best = rect }
+    if judge.prefers(item.bounds(), best) { best = item.bounds() }
   }
 
   best

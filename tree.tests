@@ -20,6 +20,19 @@ test "a tree finds what a plain list does, as items are added" (seed: u64) {
   }
 }
 
+type ByArea {}
+
+ByArea is Judge {
+  fn prefers(self, rect: Rect, rival: Rect?) -> Bool { rect.area() > (rival?.area() else -1) }
+}
+
+test "the best item is the one that a plain list has" (seed: u64) {
+  var rng = random.new(seed)
+  plain = List.filled_by(rng.below(100), _ => small_boxes.draw(edit rng))
+  largest = Tree(plain).best(ByArea {}, none)
+  expect largest?.area() == plain.map(rect => rect.area()).max()
+}
+
 fn depth(tree: Tree<Rect>) -> Int {
   halves = tree.halves else return 0
   1 + max(depth(halves.first), depth(halves.second))

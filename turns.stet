@@ -3,7 +3,7 @@
 
 import ./geometry { Point, Rect, are_alike_in, is_empty, is_room, max_coordinate }
 import ./goal { Goal, Label }
-import ./nearby { is_in_reach }
+import ./request { is_in_reach, is_within }
 import ./rooms { LeastSize }
 import ./space { Space }
 
@@ -109,7 +109,7 @@ pub fn try_to_stay(caption: Caption, gap: Length, edit space: Space) -> (Rect, R
   if gap > min(last.top - frame.top, frame.bottom - last.bottom) { return none }
 
   padded = Rect(last.left - gap, last.top - gap, last.right + gap, last.bottom + gap)
-  if not nearby.is_within(caption.reach, padded, caption.anchor) { return none }
+  if not is_within(caption.reach, padded, caption.anchor) { return none }
   room = try space.room_holding(padded)
   (room, last)
 }

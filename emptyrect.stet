@@ -9,7 +9,7 @@ pub module
 must only panic explicitly
 
 import ./chain
-import ./geometry { is_empty, is_room, lies_on }
+import ./geometry { Dimensions, is_empty, is_room, lies_on }
 import ./goal {
   Goal, Label, Shape, comes_as_near, holds_as_much, is_centered, is_shaped_to_fit, shifts_as_little,
   shifts_less, wins_tie,
@@ -207,7 +207,7 @@ pub fn Scene.nearest(self, anchor: Point, width: Size, height: Size) -> Placemen
     }
   }
 
-  @pick(:near(Label { anchor, width, height }))
+  @pick(:near(Label { anchor, size: Dimensions(width, height) }))
 }
 
 fn Scene.pick(self, wanted: Goal) -> Placement? {

@@ -12,6 +12,9 @@ pub data Point { x: Coordinate, y: Coordinate }
 pub data Rect { left: Coordinate, top: Coordinate, right: Coordinate, bottom: Coordinate }
   where left <= right, top <= bottom
 
+// A width and a height, with no position. They may be more than any rectangle has.
+pub data Dimensions { width: Size, height: Size }
+
 pub const everywhere = Rect(-max_coordinate, -max_coordinate, max_coordinate, max_coordinate)
 
 pub fn Point.new(x: Coordinate, y: Coordinate) -> Point { Point { x, y } }
@@ -37,6 +40,8 @@ pub fn Rect.height(self) -> Int { @bottom - @top }
 
 pub fn Rect.area(self) -> Int { @width() * @height() }
 
+internal fn Rect.size(self) -> Dimensions { Dimensions(@width(), @height()) }
+
 pub fn Rect.has_area(self) -> Bool { @left < @right and @top < @bottom }
 
 pub fn Rect.contains(self, inner: Rect) -> Bool {
@@ -58,6 +63,12 @@ pub fn Rect.closest_to(self, target: Point) -> Point {
   }
 
   Point(target.x.clamp(@left, @right), target.y.clamp(@top, @bottom))
+}
+
+pub fn Dimensions.new(width: Size, height: Size) -> Dimensions { Dimensions { width, height } }
+
+pub fn Dimensions.fits_in(self, other: Dimensions) -> Bool {
+  @width <= other.width and @height <= other.height
 }
 
 pub fn squared_distance(a: Point, b: Point) -> Int {

@@ -16,6 +16,11 @@ test "the largest rectangle's area is exact" {
   expect whole.area() == 4_000_000_000_000_000_000
 }
 
+test "a size fits in another if it's no wider and no taller" {
+  expect Dimensions(each(0, 10), each(0, 6)).fits_in(room.size())
+  expect not each(Dimensions(11, 0), Dimensions(0, 7)).fits_in(room.size())
+}
+
 test "a point, a line or a box intrudes if any of it is strictly inside" {
   box = each(dot(1, 1), Rect(5, -3, 5, 9), Rect(9, 5, 12, 8), Rect(-1, -1, 11, 7), room)
   expect box.intrudes_on(room)

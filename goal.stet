@@ -1,7 +1,7 @@
 // What a caller wants from a room, and which of two rooms serves that better.
 
 import ./geometry {
-  Point, Rect, grown_to_a_room, is_empty, is_room, max_coordinate, squared_distance,
+  Dimensions, Point, Rect, grown_to_a_room, is_empty, is_room, max_coordinate, squared_distance,
 }
 import ./sweep { Sweep }
 
@@ -18,17 +18,15 @@ pub data Shape { width: Proportion, height: Proportion }
 fn Shape.scale_in(self, room: Rect) -> Int { min(room.width() * @height, room.height() * @width) }
 
 // Something of a fixed size that belongs beside a point.
-pub data Label { anchor: Point, width: Size, height: Size }
-
-fn Label.fits_in(self, room: Rect) -> Bool { @width <= room.width() and @height <= room.height() }
+pub data Label { anchor: Point, size: Dimensions }
 
 // The square of how far a room moves the label from being centered on its anchor. The centered box
 // may reach past the range of coordinates, so this measures from the middle of the one in the room.
 fn Label.squared_shift_in(self, room: Rect) -> Int {
-  require @fits_in(room)
+  require @size.fits_in(room.size())
 
-  box = box_around(@anchor, @width, @height, room)
-  squared_distance(Point(box.left + @width / 2, box.top + @height / 2), @anchor)
+  box = box_around(@anchor, @size, room)
+  squared_distance(Point(box.left + @size.width / 2, box.top + @size.height / 2), @anchor)
 }
 
 // How well a room serves the goal, where more is better, or none if it doesn't serve it at all.
@@ -36,7 +34,7 @@ pub fn Goal.score(self, room: Rect) -> Int? {
   match self {
     :largest => room.area()
     :shaped(shape) => shape.scale_in(room)
-    :near(label) if label.fits_in(room) =>
+    :near(label) if label.size.fits_in(room.size()) =>
       -squared_distance(room.closest_to(label.anchor), label.anchor)
     :holding(box) if room.contains(box) => room.area()
     :near(_) | :holding(_) => none
@@ -124,7 +122,7 @@ pub proof fn Goal.prefers_more_space(self, inner: Rect, outer: Rect) {
   claim outer == inner or @prefers(outer, inner)
 
   if self is :near(label) {
-    box = box_around(label.anchor, label.width, label.height, outer)
+    box = box_around(label.anchor, label.size, outer)
     room_shift_is_least(box, outer, label.anchor)
     room_shift_is_least(box, inner, label.anchor)
     prove label.squared_shift_in(outer) <= label.squared_shift_in(inner)
@@ -165,21 +163,22 @@ pub fn Goal.box_in(self, room: Rect) -> Rect {
     :shaped(shape) => {
       scale = shape.scale_in(room)
       center = Point((room.left + room.right).floor_div(2), (room.top + room.bottom).floor_div(2))
-      box_around(center, scale / shape.height, scale / shape.width, room)
+      box_around(center, Dimensions(scale / shape.height, scale / shape.width), room)
     }
-    :near(label) => box_around(label.anchor, label.width, label.height, room)
+    :near(label) => box_around(label.anchor, label.size, room)
     :holding(box) => box
   }
 }
 
 // A box of this size that's centered on `center`, as nearly as the room allows.
-fn box_around(center: Point, width: Size, height: Size, room: Rect) -> Rect {
-  require width <= room.width(), height <= room.height()
+fn box_around(center: Point, size: Dimensions, room: Rect) -> Rect {
+  require size.fits_in(room.size())
 
-  claim room.contains(result) and result.width() == width and result.height() == height
+  claim room.contains(result) and result.width() == size.width and result.height() == size.height
   claim result.closest_to(center) == room.closest_to(center)
   claim is_centered(result, room, center.x, center.y)
 
+  Dimensions { width, height } = size
   left = (center.x - width / 2).clamp(room.left, room.right - width)
   top = (center.y - height / 2).clamp(room.top, room.bottom - height)
   Rect(left, top, left + width, top + height)
@@ -259,13 +258,13 @@ proof fn room_shift_is_least(box: Rect, room: Rect, anchor: Point) {
 
   require box.width() <= room.width(), box.height() <= room.height()
 
-  spec label = Label { anchor, width: box.width(), height: box.height() }
+  spec label = Label { anchor, size: box.size() }
   spec shift = squared_shift(box, anchor)
   claim shifts_as_little(box, room, anchor) == (shift <= label.squared_shift_in(room))
   claim shifts_less(box, room, anchor) == (shift < label.squared_shift_in(room))
 
   (width, height) = (box.width(), box.height())
-  best = box_around(anchor, width, height, room)
+  best = box_around(anchor, box.size(), room)
   prove is_place_for(box, best, room)
     and squared_shift(best, anchor) == label.squared_shift_in(room)
   prove every place: Rect {

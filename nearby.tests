@@ -1,3 +1,4 @@
+import ./geometry { Dimensions }
 import ./goal { Label }
 import ./helpers { dot }
 
@@ -8,7 +9,7 @@ fn fence(count: Int) -> List<Rect> { List.filled_by(count, i => Rect(i + 1, 0, i
 
 test "a room is found behind any number of nearer boxes, if it's within reach" {
   (count, label) =
-    (each(31, 32, 33, 128, 129, 1000), Label { anchor: Point(0, 2), width: 2, height: 2 })
+    (each(31, 32, 33, 128, 129, 1000), Label { anchor: Point(0, 2), size: Dimensions(2, 2) })
   expect search(:nearest(label, each(none, count)), frame, fence(count)).0
     == Rect(count, 0, 2000, 4)
   expect search(:nearest(label, count - 1), frame, fence(count)).0 is none
@@ -16,7 +17,8 @@ test "a room is found behind any number of nearer boxes, if it's within reach" {
 
 test "the furthest box of all can still cut a room short, or leave it too small" {
   (boxes, anchor) = (fence(500) + [Rect(1990, 0, 1990, 4)], Point(500, 2))
-  (small, long) = (Label { anchor, width: 2, height: 2 }, Label { anchor, width: 1491, height: 2 })
+  (small, long) =
+    (Label { anchor, size: Dimensions(2, 2) }, Label { anchor, size: Dimensions(1491, 2) })
   expect search(:nearest(small, 0), frame, boxes).0 == Rect(500, 0, 1990, 4)
   expect search(:nearest(long, none), frame, boxes).0 is none
 }

@@ -5,7 +5,7 @@ import ./emptyrect {
   Caption, Grain, Length, Obstacle, PlacedCaption, Placement, Point, Proportion, Rect, Scene, Side,
   Spot, answers_before, boxes_of, has_gone_before, has_stayed, outcome_of,
 }
-import ./geometry { grown_to_a_room, is_empty, is_room, max_coordinate, rests }
+import ./geometry { Dimensions, grown_to_a_room, is_empty, is_room, max_coordinate, rests }
 import ./goal { Goal, Label, Shape, comes_as_near, holds_as_much, squared_shift, wins_tie }
 import ./request { is_in_reach }
 import ./sweep { is_in_order }
@@ -107,7 +107,7 @@ pub proof fn picks_cover_nothing(scene: Scene, shape: Shape, label: Label) {
     is_clear(found.room, scene)
   }
 
-  claim if scene.nearest(label.anchor, label.width, label.height) returns some(found) {
+  claim if scene.nearest(label.anchor, label.size.width, label.size.height) returns some(found) {
     is_clear(found.room, scene)
   }
 
@@ -423,7 +423,8 @@ pub proof fn order_never_changes_the_nearest(
   has_same_rooms(a, b)
   if a.nearest(anchor, width, height) returns some(x)
       and b.nearest(anchor, width, height) returns some(y) {
-    Goal.near(Label { anchor, width, height }).has_one_best(x.room, y.room, a.frame, a.boxes())
+    Goal.near(Label { anchor, size: Dimensions(width, height) })
+      .has_one_best(x.room, y.room, a.frame, a.boxes())
   }
 }
 
@@ -586,7 +587,7 @@ pub proof fn a_caption_goes_where_nearest_would(
       own + earlier,
       all,
     )
-    wanted = Goal.near(Label { anchor: caption.anchor, width, height })
+    wanted = Goal.near(Label { anchor: caption.anchor, size: Dimensions(width, height) })
     if answers[index] is some(placed) { prove wanted.is_best(placed.room, scene.frame, all) }
   }
 }

@@ -4,7 +4,7 @@
 // those is now to the left of the box, above it, to its right or below it, so each leaves up to
 // four pieces.
 
-import ./geometry { Rect, grown_to_a_room, is_empty, is_room }
+import ./geometry { Dimensions, Rect, grown_to_a_room, is_empty, is_room }
 import ./goal { Goal }
 import ./request { Request }
 import ./sweep { Sweep }
@@ -12,20 +12,14 @@ import ./tree { Tree }
 
 part proofs/rooms
 
-// No narrower or shorter room will be asked for. A size with its padding may not fit in an Int.
-pub data LeastSize { width: i128, height: i128 }
-
-pub fn LeastSize.fits_in(self, rect: Rect) -> Bool {
-  @width <= rect.width() and @height <= rect.height()
-}
-
-pub type Rooms { pub readonly least: LeastSize, tree: Tree<Rect> }
+// No room that's narrower or shorter than `least` will be asked for, so those aren't kept.
+pub type Rooms { pub readonly least: Dimensions, tree: Tree<Rect> }
   claim every room: Rect {
     if @tree.has(room) { room.has_area() }
   }
 
 // Sweeps the boxes, or gives up and returns none once it has passed more than `limit` rooms.
-pub fn Rooms.among(frame: Rect, take boxes: List<Rect>, least: LeastSize, limit: Int) -> Rooms? {
+pub fn Rooms.among(frame: Rect, take boxes: List<Rect>, least: Dimensions, limit: Int) -> Rooms? {
   claim terminates
   claim if result is some(rooms) { rooms.least == least and rooms.is_for(frame, old boxes) }
 
@@ -33,18 +27,20 @@ pub fn Rooms.among(frame: Rect, take boxes: List<Rect>, least: LeastSize, limit:
   while sweep.next_rooms() is some(row) {
     invariant every rect: Rect {
       kept.has(rect)
-        == (is_room(rect, frame, old boxes) and rect.bottom <= sweep.y and least.fits_in(rect))
+        == (is_room(rect, frame, old boxes)
+          and rect.bottom <= sweep.y
+          and least.fits_in(rect.size()))
     }
 
     decreases frame.bottom - sweep.y
 
     if row.size > allowed { return none }
     allowed -= row.size
-    kept.extend(row.filter(room => least.fits_in(room)))
+    kept.extend(row.filter(room => least.fits_in(room.size())))
   }
 
   prove every rect: Rect {
-    if is_empty(rect, frame, old boxes) and least.fits_in(rect) {
+    if is_empty(rect, frame, old boxes) and least.fits_in(rect.size()) {
       any room in kept { room.contains(rect) }
     }
   } by {
@@ -100,7 +96,7 @@ pub fn Rooms.cut_out(edit self, box: Rect, limit: Int) -> Size? {
   added
 }
 
-fn largest_pieces_first(cut: [Rect], box: Rect, least: LeastSize) -> List<Rect> {
+fn largest_pieces_first(cut: [Rect], box: Rect, least: Dimensions) -> List<Rect> {
   proved require every room in cut { box.intrudes_on(room) and room.has_area() }
 
   claim are_pieces(result, cut, box, least)
@@ -109,7 +105,7 @@ fn largest_pieces_first(cut: [Rect], box: Rect, least: LeastSize) -> List<Rect> 
   for at, room in cut {
     invariant are_pieces(pieces, cut[..at], box, least)
 
-    pieces.extend(pieces_of(room, box).filter(piece => least.fits_in(piece)))
+    pieces.extend(pieces_of(room, box).filter(piece => least.fits_in(piece.size())))
   }
 
   pieces.sort_by_int(piece => -piece.area())
@@ -139,10 +135,10 @@ fn pieces_of(room: Rect, box: Rect) -> List<Rect> {
 
 // The terms that the claims use.
 
-// Whether nothing smaller than this serves the goal.
-pub spec fn LeastSize.suits(self, wanted: Goal) -> Bool {
+// Whether nothing that's narrower or shorter than `least` serves the goal.
+pub spec fn needs_at_least(wanted: Goal, least: Dimensions) -> Bool {
   every rect: Rect {
-    if wanted.score(rect) is not none { @fits_in(rect) }
+    if wanted.score(rect) is not none { least.fits_in(rect.size()) }
   }
 }
 
@@ -152,7 +148,7 @@ pub spec fn Rooms.is_for(self, frame: Rect, boxes: [Rect]) -> Bool {
     if @tree.has(rect) { is_empty(rect, frame, boxes) }
   })
     and every rect: Rect {
-      if is_empty(rect, frame, boxes) and @least.fits_in(rect) { is_held(rect, @tree) }
+      if is_empty(rect, frame, boxes) and @least.fits_in(rect.size()) { is_held(rect, @tree) }
     }
 }
 
@@ -161,13 +157,13 @@ spec fn is_held(rect: Rect, rooms: Tree<Rect>) -> Bool {
 }
 
 // Whether the pieces hold what the rooms did, apart from what the box intrudes on.
-spec fn are_pieces(pieces: [Rect], rooms: [Rect], box: Rect, least: LeastSize) -> Bool {
+spec fn are_pieces(pieces: [Rect], rooms: [Rect], box: Rect, least: Dimensions) -> Bool {
   (every piece in pieces {
     piece.has_area() and not box.intrudes_on(piece) and is_in_one(piece, rooms)
   })
     and every rect: Rect {
       if rect.has_area()
-          and least.fits_in(rect)
+          and least.fits_in(rect.size())
           and not box.intrudes_on(rect)
           and is_in_one(rect, rooms) {
         is_in_one(rect, pieces)
@@ -187,7 +183,7 @@ pub spec fn Rooms.is_cut_from(self, before: Rooms, box: Rect) -> Bool {
     })
     and every rect: Rect {
       if rect.has_area()
-          and @least.fits_in(rect)
+          and @least.fits_in(rect.size())
           and is_held(rect, before.tree)
           and not box.intrudes_on(rect) {
         is_held(rect, @tree)

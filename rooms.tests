@@ -10,7 +10,7 @@ const small_boxes = BoxRange { corners: Rect(-3, -3, 40, 30), max_width: 3, max_
 
 fn random_rooms(edit rng: Rng) -> (List<Rect>, Rooms) {
   boxes = List.filled_by(rng.below(60), _ => small_boxes.draw(edit rng))
-  least = LeastSize { width: rng.below(6), height: rng.below(6) }
+  least = Dimensions(rng.below(6), rng.below(6))
   (boxes, Rooms.among(frame, boxes, least, Int.max_value()) else panic("there's no limit"))
 }
 
@@ -22,7 +22,7 @@ test "cutting a box out leaves just the rooms that a new sweep finds" (seed: u64
     before = rooms.tree.touching(frame)
     added = rooms.cut_out(box, Int.max_value())
     boxes.push(box)
-    swept = sweep.all_rooms(frame, boxes).filter(room => rooms.least.fits_in(room))
+    swept = sweep.all_rooms(frame, boxes).filter(room => rooms.least.fits_in(room.size()))
     expect rooms.tree.touching(frame).sorted_by(r => (r.bottom, r.left, -r.top)) == swept
     expect added == swept.count(room => not before.has(room))
   }
@@ -33,7 +33,7 @@ test "the best room is the one that a sweep picks" (seed: u64) {
   (boxes, rooms) = random_rooms(edit rng)
   for _ in 0..10 {
     (anchor, reach) = (Point(rng.below(50) - 5, rng.below(40) - 5), rng.below(8))
-    label = goal.Label { anchor, width: 5 + rng.below(6), height: 5 + rng.below(6) }
+    label = goal.Label { anchor, size: Dimensions(5 + rng.below(6), 5 + rng.below(6)) }
     held = Rect(anchor.x, anchor.y, anchor.x + 5, anchor.y + 5)
     nearest = Goal.near(label).best_room(frame, boxes)
     is_near = nearest is some(room) and is_within(reach, room, anchor)
@@ -44,13 +44,13 @@ test "the best room is the one that a sweep picks" (seed: u64) {
 }
 
 test "the limit counts every room, even one that's too small to keep" {
-  least = LeastSize { width: each(0, 99), height: 0 }
+  least = Dimensions(each(0, 99), 0)
   expect Rooms.among(frame, [dot(9, 9)], least, 4) is not none
   expect Rooms.among(frame, [dot(9, 9)], least, 3) is none
 }
 
 test "cutting gives up if it would add more rooms than its limit" {
-  var rooms = Rooms.among(frame, [], LeastSize { width: 0, height: 0 }, 1) else panic("there's one")
+  var rooms = Rooms.among(frame, [], Dimensions(0, 0), 1) else panic("there's one")
   (limit, expected) = each((4, some(4)), (3, none))
   expect rooms.cut_out(dot(9, 9), limit) == expected
 }

@@ -5,29 +5,30 @@
 // quick. Both give the same room, so the choice between them only affects the speed.
 
 import ./budget { Budget }
-import ./geometry { Rect, are_alike_in, is_empty }
+import ./geometry { Dimensions, Rect, are_alike_in, is_empty }
 import ./goal { Goal, Label }
 import ./nearby
 import ./request { Request }
-import ./rooms { LeastSize, Rooms }
+import ./rooms { Rooms, needs_at_least }
 
 // Facing staircases have too many rooms to list. Scattered points have under 30 for each box.
 const max_rooms_per_box = 64
 
 pub type Space {
   pub readonly frame: Rect,
-  pub readonly least: LeastSize,
+  pub readonly least: Dimensions,
   pub readonly boxes: List<Rect>,  // Those that miss the frame are left out.
   rooms: Rooms? = none,
-  too_large: List<Label> = [],  // These fit nowhere, and never will, since the space only shrinks.
+  // These fit nowhere, and never will, since the space only shrinks.
+  too_large: List<Dimensions> = [],
   budget: Budget,
 }
   claim if @rooms is some(rooms) { rooms.least == @least and rooms.is_for(@frame, @boxes) }
-  claim every label in @too_large { fits_nowhere(label, @frame, @boxes) }
+  claim every size in @too_large { fits_nowhere(size, @frame, @boxes) }
 
-spec fn fits_nowhere(label: Label, frame: Rect, boxes: [Rect]) -> Bool {
+spec fn fits_nowhere(size: Dimensions, frame: Rect, boxes: [Rect]) -> Bool {
   every rect: Rect {
-    if is_empty(rect, frame, boxes) { rect.width() < label.width or rect.height() < label.height }
+    if is_empty(rect, frame, boxes) { not size.fits_in(rect.size()) }
   }
 }
 
@@ -37,7 +38,7 @@ pub spec fn Space.is_like(self, other: Space) -> Bool {
 }
 
 // `lookups` is how many rooms will be asked for at most, which only affects the speed.
-pub fn Space.new(frame: Rect, take boxes: List<Rect>, least: LeastSize, lookups: Int) -> Space {
+pub fn Space.new(frame: Rect, take boxes: List<Rect>, least: Dimensions, lookups: Int) -> Space {
   claim result.frame == frame
     and result.least == least
     and are_alike_in(frame, result.boxes, old boxes)
@@ -64,32 +65,28 @@ pub fn Space.add(edit self, box: Rect) {
 
 // The room that `nearest` would pick, or none if there's none or it's out of reach.
 pub fn Space.nearest_room(edit self, label: Label, reach: Int?) -> Rect? {
-  proved require @least.width <= label.width, @least.height <= label.height
+  proved require @least.fits_in(label.size)
 
   claim terminates
   claim @is_like(old self)
   claim Request.nearest(label, reach).has_answer(result, @frame, @boxes)
 
-  if @too_large.any(other => is_as_large(label, other)) { return none }
+  if @too_large.any(size => size.fits_in(label.size)) { return none }
 
   found = @best_room(:nearest(label, reach))
   if found is none and reach is none {
-    @too_large.retain(other => not is_as_large(other, label))
+    @too_large.retain(size => not label.size.fits_in(size))
 
     // A longer list could take more time to check than a search does.
-    if @too_large.size < @boxes.size { @too_large.push(label) }
+    if @too_large.size < @boxes.size { @too_large.push(label.size) }
   }
 
   found
 }
 
-fn is_as_large(label: Label, other: Label) -> Bool {
-  label.width >= other.width and label.height >= other.height
-}
-
 // The largest room that holds `held`, or none if no room does.
 pub fn Space.room_holding(edit self, held: Rect) -> Rect? {
-  proved require @least.fits_in(held)
+  proved require @least.fits_in(held.size())
 
   claim terminates
   claim @is_like(old self)
@@ -103,7 +100,7 @@ pub fn Space.room_holding(edit self, held: Rect) -> Rect? {
 }
 
 fn Space.best_room(edit self, request: Request) -> Rect? {
-  proved require @least.suits(request.goal())
+  proved require needs_at_least(request.goal(), @least)
 
   claim terminates
   claim @is_like(old self)

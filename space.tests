@@ -2,7 +2,7 @@ import random
 import ./geometry { Point }
 import ./helpers { BoxRange, dot }
 
-const any_size = LeastSize { width: 0, height: 0 }
+const any_size = Dimensions(0, 0)
 
 // Some are outside the frame, or only touch it.
 const small_boxes = BoxRange { corners: Rect(-5, -5, 40, 30), max_width: 4, max_height: 4 }
@@ -14,7 +14,7 @@ test "the same rooms are found before and after they're listed" (seed: u64) {
   var space = Space(frame, boxes, any_size, 1000)
   for _ in 0..20 {
     box = small_boxes.draw(edit rng)
-    label = Label { anchor: Point(box.left, box.top), width: rng.below(9), height: rng.below(9) }
+    label = Label { anchor: Point(box.left, box.top), size: Dimensions(rng.below(9), rng.below(9)) }
     expect space.nearest_room(label, none) == Goal.near(label).best_room(frame, boxes)
     expect space.room_holding(box) == Goal.holding(box).best_room(frame, boxes)
     space.add(box)
@@ -26,7 +26,7 @@ test "the list is given up if boxes keep leaving too many new rooms" {
   // There's a room above each step of the diagonal, and they all reach the top right corner.
   diagonal = List.filled_by(500, i => dot(10 + i, 10 + i))
   var space = Space(Rect(0, 0, 9000, 9000), diagonal, any_size, 1000)
-  label = Label { anchor: Point(8000, 5), width: 2, height: 2 }
+  label = Label { anchor: Point(8000, 5), size: Dimensions(2, 2) }
   for _ in 0..200 {
     expect space.nearest_room(label, 0) == Rect(509, 0, 9000, 9000)
   }

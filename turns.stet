@@ -1,10 +1,9 @@
 // Captions that are placed together take turns. This says in what order, and what one gets at its
 // turn.
 
-import ./geometry { Point, Rect, are_alike_in, is_empty, is_room, max_coordinate }
+import ./geometry { Dimensions, Point, Rect, are_alike_in, is_empty, is_room, max_coordinate }
 import ./goal { Goal, Label }
 import ./request { is_in_reach, is_within }
-import ./rooms { LeastSize }
 import ./space { Space }
 
 // A size or a distance that's asked for. It may be far more than any frame has.
@@ -74,27 +73,35 @@ fn goes_before(captions: [Caption], index: Size, other: Size) -> Bool {
 // The space that these captions take their turns in.
 pub fn space_for(captions: [Caption], gap: Length, frame: Rect, take boxes: List<Rect>) -> Space {
   claim result.frame == frame and are_alike_in(frame, result.boxes, old boxes)
-  claim every caption in captions { is_made_for(result.least, caption, gap) }
+  claim every caption in captions { is_no_smaller_than(caption, gap, result.least) }
 
   lookups = captions.size + captions.count(caption => caption.last_box is not none)
   Space(frame, boxes, least_size(captions, gap), lookups)
 }
 
 // The least width and the least height of the captions' padded boxes.
-fn least_size(captions: [Caption], gap: Length) -> LeastSize {
-  claim every caption in captions { is_made_for(result, caption, gap) }
+fn least_size(captions: [Caption], gap: Length) -> Dimensions {
+  claim every caption in captions { is_no_smaller_than(caption, gap, result) }
 
-  var width = Int.max_value(), height = Int.max_value()
+  var least = geometry.everywhere.size()
   for caption in captions {
-    (width, height) = (min(width, caption.width), min(height, caption.height))
+    size = padded_size(caption, gap) else continue
+    least = Dimensions(min(least.width, size.width), min(least.height, size.height))
   }
 
-  LeastSize { width: width + 2 * gap, height: height + 2 * gap }
+  least
+}
+
+// The size of the caption's padded box. It's none if the caption or the gap alone is larger than
+// any frame, which keeps the sums from overflowing.
+fn padded_size(caption: Caption, gap: Length) -> Dimensions? {
+  if max(max(caption.width, caption.height), gap) > 2 * max_coordinate { return none }
+  Dimensions(caption.width + 2 * gap, caption.height + 2 * gap)
 }
 
 // The caption's room in this space and its last box, or none if it can't stay there.
 pub fn try_to_stay(caption: Caption, gap: Length, edit space: Space) -> (Rect, Rect)? {
-  proved require is_made_for(space.least, caption, gap)
+  proved require is_no_smaller_than(caption, gap, space.least)
 
   claim terminates
   claim space.is_like(old space)
@@ -117,17 +124,13 @@ pub fn try_to_stay(caption: Caption, gap: Length, edit space: Space) -> (Rect, R
 // The caption's room in this space, and its own box there without the padding, or none if it's
 // left out. This takes no notice of its last box.
 pub fn take_turn(caption: Caption, gap: Length, edit space: Space) -> (Rect, Rect)? {
-  proved require is_made_for(space.least, caption, gap)
+  proved require is_no_smaller_than(caption, gap, space.least)
 
   claim terminates
   claim space.is_like(old space)
   claim is_fresh_place(result, caption, gap, space.frame, space.boxes)
 
-  // No frame is larger than this, and ruling the rest out keeps the padded size from overflowing.
-  if max(max(caption.width, caption.height), gap) > 2 * max_coordinate { return none }
-
-  (width, height) = (caption.width + 2 * gap, caption.height + 2 * gap)
-  label = Label { anchor: caption.anchor, width, height }
+  label = Label { anchor: caption.anchor, size: try padded_size(caption, gap) }
   room = try space.nearest_room(label, caption.reach)
   padded = Goal.near(label).box_in(room)
   (room, Rect(padded.left + gap, padded.top + gap, padded.right - gap, padded.bottom - gap))
@@ -164,9 +167,10 @@ pub spec fn is_turn_order(order: [Size], captions: [Caption]) -> Bool {
     }
 }
 
-// Whether the caption's padded box is at least this size.
-pub spec fn is_made_for(least: LeastSize, caption: Caption, gap: Length) -> Bool {
-  least.width <= caption.width + 2 * gap and least.height <= caption.height + 2 * gap
+// Whether the caption's padded box is at least this wide and this tall, if it has a size at all.
+pub spec fn is_no_smaller_than(caption: Caption, gap: Length, least: Dimensions) -> Bool {
+  size = padded_size(caption, gap) else return true
+  least.fits_in(size)
 }
 
 // A box with each side moved out by the gap, or none if that leaves the range of coordinates.
@@ -231,8 +235,7 @@ spec fn is_fresh_place(
   }
 
   padded = with_padding(box, gap) else return false
-  wanted =
-    Goal.near(Label { anchor: caption.anchor, width: padded.width(), height: padded.height() })
+  wanted = Goal.near(Label { anchor: caption.anchor, size: padded.size() })
   box.width() == caption.width
     and box.height() == caption.height
     and wanted.is_best(room, frame, boxes)
@@ -276,7 +279,7 @@ pub proof fn has_one_outcome(
   if a is some((room, _)) and b is some((other, _)) {
     if not to_stay {
       (width, height) = (caption.width + 2 * gap, caption.height + 2 * gap)
-      wanted = Goal.near(Label { anchor: caption.anchor, width, height })
+      wanted = Goal.near(Label { anchor: caption.anchor, size: Dimensions(width, height) })
       wanted.has_one_best(room, other, frame, boxes)
     } else if padded_last_box(caption, gap) is some(padded) {
       Goal.holding(padded).has_one_best(room, other, frame, boxes)

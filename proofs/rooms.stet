@@ -6,7 +6,7 @@ part of rooms
 pub proof fn Rooms.settles_it(self, request: Request, found: Rect?, frame: Rect, boxes: [Rect]) {
   spec wanted = request.goal()
 
-  require @is_for(frame, boxes), @least.suits(wanted), @has_none_better(found, request)
+  require @is_for(frame, boxes), needs_at_least(wanted, @least), @has_none_better(found, request)
 
   claim request.has_answer(found, frame, boxes)
 

@@ -1,12 +1,17 @@
-// The free space in a frame as captions fill it, which finds each one's room in one of two ways.
+// The free space in a frame as captions fill it. It answers each request for a room in the first of
+// three ways that applies. All give the same answer, so the choice only affects the speed.
 //
-// A search of the nearby boxes needs no preparation, but each one sorts all the boxes, and may
-// sweep them all. A list of the rooms takes one whole sweep, and usually makes every later turn
-// quick. Both give the same room, so the choice between them only affects the speed.
+// 1. A label that's as large as one that fit nowhere is refused at once (misfits.stet).
+// 2. If there's a list of the rooms, the best is looked up there (rooms.stet). The list takes a
+//    whole sweep to make, and usually makes every later turn quick.
+// 3. Otherwise the nearby boxes are searched (nearby.stet). That needs no preparation, but each
+//    search sorts all the boxes, and may sweep them all.
+//
+// budget.stet decides when the list is made, and when it's given up.
 
 import ./budget { Budget }
-import ./geometry { Dimensions, Rect, are_alike_in, is_empty }
-import ./goal { Goal, Label }
+import ./geometry { Dimensions, Rect, are_alike_in }
+import ./misfits { Misfits }
 import ./nearby
 import ./request { Request }
 import ./rooms { Rooms, needs_at_least }
@@ -20,17 +25,11 @@ pub type Space {
   pub readonly boxes: List<Rect>,  // Those that miss the frame are left out.
   rooms: Rooms? = none,
   // These fit nowhere, and never will, since the space only shrinks.
-  too_large: List<Dimensions> = [],
+  misfits: Misfits,
   budget: Budget,
 }
   claim if @rooms is some(rooms) { rooms.least == @least and rooms.is_for(@frame, @boxes) }
-  claim every size in @too_large { fits_nowhere(size, @frame, @boxes) }
-
-spec fn fits_nowhere(size: Dimensions, frame: Rect, boxes: [Rect]) -> Bool {
-  every rect: Rect {
-    if is_empty(rect, frame, boxes) { not size.fits_in(rect.size()) }
-  }
-}
+  claim @misfits.is_for(@frame, @boxes)
 
 // Looking for a room may change how the space is kept, but not what's in it.
 pub spec fn Space.is_like(self, other: Space) -> Bool {
@@ -44,7 +43,7 @@ pub fn Space.new(frame: Rect, take boxes: List<Rect>, least: Dimensions, lookups
     and are_alike_in(frame, result.boxes, old boxes)
 
   boxes.retain(box => box.intrudes_on(frame))
-  Space { frame, least, boxes, budget: Budget(lookups) }
+  Space { frame, least, boxes, misfits: Misfits(), budget: Budget(lookups) }
 }
 
 pub fn Space.add(edit self, box: Rect) {
@@ -63,62 +62,33 @@ pub fn Space.add(edit self, box: Rect) {
   }
 }
 
-// The room that `nearest` would pick, or none if there's none or it's out of reach.
-pub fn Space.nearest_room(edit self, label: Label, reach: Int?) -> Rect? {
-  proved require @least.fits_in(label.size)
-
-  claim terminates
-  claim @is_like(old self)
-  claim Request.nearest(label, reach).has_answer(result, @frame, @boxes)
-
-  if @too_large.any(size => size.fits_in(label.size)) { return none }
-
-  found = @best_room(:nearest(label, reach))
-  if found is none and reach is none {
-    @too_large.retain(size => not label.size.fits_in(size))
-
-    // A longer list could take more time to check than a search does.
-    if @too_large.size < @boxes.size { @too_large.push(label.size) }
-  }
-
-  found
-}
-
-// The largest room that holds `held`, or none if no room does.
-pub fn Space.room_holding(edit self, held: Rect) -> Rect? {
-  proved require @least.fits_in(held.size())
-
-  claim terminates
-  claim @is_like(old self)
-  claim if result is some(room) {
-    Goal.holding(held).is_best(room, @frame, @boxes)
-  } else {
-    every rect: Rect { not (is_empty(rect, @frame, @boxes) and rect.contains(held)) }
-  }
-
-  @best_room(:holding(held))
-}
-
-fn Space.best_room(edit self, request: Request) -> Rect? {
+// The best room for the request, or none if there's none or it's out of reach.
+pub fn Space.best_room(edit self, request: Request) -> Rect? {
   proved require needs_at_least(request.goal(), @least)
 
   claim terminates
   claim @is_like(old self)
   claim request.has_answer(result, @frame, @boxes)
 
+  if @misfits.rules_out(request) { return none }
+
   if @rooms is none and @budget.favors_list(@boxes.size) {
     @rooms = Rooms.among(@frame, @boxes, @least, max_rooms_per_box * @boxes.size)
     @budget.note_listing()
   }
 
-  if @rooms is some(rooms) {
-    found = rooms.best(request)
-    proof rooms.settles_it(request, found, @frame, @boxes)
+  found = if @rooms is some(rooms) {
+    listed = rooms.best(request)
+    proof rooms.settles_it(request, listed, @frame, @boxes)
     @budget.note_lookup()
-    return found
+    listed
+  } else {
+    (searched, swept) = nearby.search(request, @frame, @boxes)
+    @budget.note_search(@boxes.size, swept)
+    searched
   }
 
-  (found, swept) = nearby.search(request, @frame, @boxes)
-  @budget.note_search(@boxes.size, swept)
+  // More misfits than boxes could take longer to check than a search does.
+  if found is none { @misfits.note_failure(request, limit: @boxes.size) }
   found
 }

@@ -1,5 +1,6 @@
 import random
 import ./geometry { Point }
+import ./goal { Goal, Label }
 import ./helpers { BoxRange, dot }
 
 const any_size = Dimensions(0, 0)
@@ -15,8 +16,8 @@ test "the same rooms are found before and after they're listed" (seed: u64) {
   for _ in 0..20 {
     box = small_boxes.draw(edit rng)
     label = Label { anchor: Point(box.left, box.top), size: Dimensions(rng.below(9), rng.below(9)) }
-    expect space.nearest_room(label, none) == Goal.near(label).best_room(frame, boxes)
-    expect space.room_holding(box) == Goal.holding(box).best_room(frame, boxes)
+    expect space.best_room(:nearest(label, none)) == Goal.near(label).best_room(frame, boxes)
+    expect space.best_room(:holding(box)) == Goal.holding(box).best_room(frame, boxes)
     space.add(box)
     boxes.push(box)
   }
@@ -28,12 +29,12 @@ test "the list is given up if boxes keep leaving too many new rooms" {
   var space = Space(Rect(0, 0, 9000, 9000), diagonal, any_size, 1000)
   label = Label { anchor: Point(8000, 5), size: Dimensions(2, 2) }
   for _ in 0..200 {
-    expect space.nearest_room(label, 0) == Rect(509, 0, 9000, 9000)
+    expect space.best_room(:nearest(label, 0)) == Rect(509, 0, 9000, 9000)
   }
 
   expect space.rooms is not none
 
   for x in reverse 8980..9000 { space.add(Rect(x, 0, x + 1, 10)) }
   expect space.rooms is none
-  expect space.nearest_room(label, 0) == Rect(509, 0, 8980, 9000)
+  expect space.best_room(:nearest(label, 0)) == Rect(509, 0, 8980, 9000)
 }

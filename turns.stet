@@ -117,7 +117,7 @@ pub fn try_to_stay(caption: Caption, gap: Length, edit space: Space) -> (Rect, R
 
   padded = Rect(last.left - gap, last.top - gap, last.right + gap, last.bottom + gap)
   if not is_within(caption.reach, padded, caption.anchor) { return none }
-  room = try space.room_holding(padded)
+  room = try space.best_room(:holding(padded))
   (room, last)
 }
 
@@ -131,7 +131,7 @@ pub fn take_turn(caption: Caption, gap: Length, edit space: Space) -> (Rect, Rec
   claim is_fresh_place(result, caption, gap, space.frame, space.boxes)
 
   label = Label { anchor: caption.anchor, size: try padded_size(caption, gap) }
-  room = try space.nearest_room(label, caption.reach)
+  room = try space.best_room(:nearest(label, caption.reach))
   padded = Goal.near(label).box_in(room)
   (room, Rect(padded.left + gap, padded.top + gap, padded.right - gap, padded.bottom - gap))
 }

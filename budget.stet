@@ -1,14 +1,29 @@
 // Decides when a call lists its rooms, and when it goes back to searching. A list costs a few whole
 // sweeps, so it's only made where that's a small part of what the searches would cost.
 //
-// Work is estimated in boxes swept, and only affects the speed.
+// Work is counted in boxes swept, so a whole sweep of n boxes costs n. Nothing here affects an
+// answer. After changing a number, compare the times that test/every_point.stet prints.
 
-// What it costs for a search to sort a box, and for the list to gain a room.
+// What it costs for a search to sort a box, and for the list to gain a room. These are round
+// estimates, and no measurement was recorded when they were chosen. A later one, on 5,000 to 50,000
+// points scattered over 1920 by 1080, gave 1/120 to 1/50 for the first and 0.6 to 1.1 for the
+// second.
 const work_to_sort = 1.0 / 32.0
 const work_to_add = 2.0
 
-// The work of this many whole sweeps is too much to spend on searches.
+// The next three are choices and not measurements.
+
+// The work of this many whole sweeps is too much to spend on searches. Making the list takes one or
+// two, so a list that turns out to be useless adds little to the call.
 const patience = 10.0
+
+// After a list is given up, the searches' total work has to grow this many times before the next is
+// made. So all the lists that are given up never add up to much.
+const backoff = 3.0
+
+// A new list may spend this share of what the remaining searches would cost on gaining rooms,
+// before its lookups have saved anything.
+const starting_credit_share = 1.0 / 8.0
 
 pub type Budget {
   lookups_left: F64,
@@ -27,16 +42,15 @@ pub fn Budget.note_search(edit self, boxes: Size, swept: Size) {
   @spent += work_to_sort * F64(boxes) + F64(swept)
 }
 
-// Whether the searches have cost too much, and those that are left would too. Each list that's
-// given up makes the next wait longer, so that they never add up to much.
+// Whether the searches have cost too much, and those that are left would too.
 pub fn Budget.favors_list(self, boxes: Size) -> Bool {
   too_much = patience * F64(boxes)
-  @spent > too_much and @forecast() > too_much and @spent > 3.0 * @spent_at_listing
+  @spent > too_much and @forecast() > too_much and @spent > backoff * @spent_at_listing
 }
 
 pub fn Budget.note_listing(edit self) {
   @spent_at_listing = @spent
-  @credit = min(@spent, @forecast() / 8.0)
+  @credit = min(@spent, starting_credit_share * @forecast())
 }
 
 // A lookup in the list saves a search.
@@ -52,6 +66,8 @@ pub fn Budget.rooms_allowed(self) -> Int {
 
 pub fn Budget.note_rooms_added(edit self, count: Size) { @credit -= work_to_add * F64(count) }
 
+// The work of one search so far.
 fn Budget.average(self) -> F64 { @spent / @searches }
 
+// What the lookups that are left would cost as searches.
 fn Budget.forecast(self) -> F64 { @average() * @lookups_left }

@@ -14,9 +14,8 @@ import ./goal {
   Goal, Label, Shape, comes_as_near, holds_as_much, is_centered, is_shaped_to_fit, shifts_as_little,
   shifts_less, wins_tie,
 }
-import ./neighbors { Neighbor }
+import ./stoppers { Stoppers }
 import ./sweep
-import ./tree { Tree }
 import ./turns { are_twins, is_earlier, is_outcome }
 
 part proofs/captions, proofs/emptyrect
@@ -244,7 +243,7 @@ pub fn Scene.place_captions(self, captions: [Caption], gap: Length = 0) -> List<
   boxes = @boxes()
   spec own = boxes
   var space = turns.space_for(captions, gap, @frame, boxes)
-  var stoppers = Stoppers { captions: Tree([]) }
+  var stoppers = Stoppers()
   var answers = List<PlacedCaption?>.filled(captions.size, none)
   order = turns.turn_order(captions)
   var asked = 0  // How many of the captions in `order` have been asked to stay.
@@ -301,7 +300,7 @@ pub fn Scene.stops(self, room: Rect) -> Stops {
   }
 }
 
-fn Scene.stop(self, room: Rect, side: Side) -> Stop {
+internal fn Scene.stop(self, room: Rect, side: Side) -> Stop {
   claim (result is :frame) == (room.edge(side) == @frame.edge(side))
   claim if result is :obstacles(indexes) {
     every i in 1..indexes.size { indexes[i - 1] < indexes[i] }
@@ -324,14 +323,6 @@ fn Scene.stop(self, room: Rect, side: Side) -> Stop {
   :obstacles(stopping)
 }
 
-// What may stop the sides of the next caption's room.
-type Stoppers {
-  captions: Tree<Neighbor>,
-  // This costs as much to build as several captions' scans of every obstacle, so it waits for many.
-  obstacles: Tree<Neighbor>? = none,
-  scans_left: Size = 64,
-}
-
 // Answers the caption that has got this room and box, and adds it to the stoppers.
 fn Scene.record(
   self,
@@ -348,64 +339,8 @@ fn Scene.record(
   claim answers[index]?.room == room and answers[index]?.box == box
   claim @names_its_stops(answers[index], old answers)
 
-  if stoppers.scans_left > 0 {
-    stoppers.scans_left -= 1
-  } else if stoppers.obstacles is none {
-    stoppers.obstacles = Tree(@numbered_boxes())
-  }
-
-  stops = CaptionStops {
-    left: @stop_among(stoppers, room, :left),
-    top: @stop_among(stoppers, room, :top),
-    right: @stop_among(stoppers, room, :right),
-    bottom: @stop_among(stoppers, room, :bottom),
-  }
-
-  stoppers.captions.add(Neighbor { box, index })
-  answers[index] = PlacedCaption { room, box, stops }
-}
-
-fn Scene.stop_among(self, stoppers: Stoppers, room: Rect, side: Side) -> CaptionStop {
-  proved require @has_its_obstacles_in(stoppers)
-
-  claim every answers: List<PlacedCaption?> {
-    if @are_stoppers(stoppers, answers) { @is_stop_among(result, answers, room, side) }
-  }
-
-  :obstacles(obstacles) = @own_stop(stoppers, room, side) else return :frame
-  :neighbors(obstacles, neighbors.stopping(stoppers.captions, room, side))
-}
-
-// The same as `stop`, but it uses the tree of obstacles if there is one.
-fn Scene.own_stop(self, stoppers: Stoppers, room: Rect, side: Side) -> Stop {
-  proved require @has_its_obstacles_in(stoppers)
-
-  claim result == @stop(room, side)
-
-  obstacles = stoppers.obstacles else return @stop(room, side)
-  if room.edge(side) == @frame.edge(side) { return :frame }
-  stopping = neighbors.stopping(obstacles, room, side)
-  proof {
-    if @stop(room, side) is :obstacles(scanned) {
-      prove every index: Size { stopping.has(index) == scanned.has(index) }
-      same_members_sorted(stopping, scanned, (a, b) => a < b)
-    }
-  }
-
-  :obstacles(stopping)
-}
-
-fn Scene.numbered_boxes(self) -> List<Neighbor> {
-  claim every one: Neighbor { result.has(one) == @has_box(one) }
-
-  var numbered = List<Neighbor>()
-  for index, obstacle in @obstacles {
-    invariant every one: Neighbor { numbered.has(one) == (one.index < index and @has_box(one)) }
-
-    numbered.extend(obstacle.cover(@frame, @grain()).map(box => Neighbor { box, index }))
-  }
-
-  numbered
+  answers[index] = PlacedCaption { room, box, stops: stoppers.stops(self, room) }
+  stoppers.add_caption(index, box)
 }
 
 // The boxes that stand in for the obstacles: a box itself, a point as a box with no size, and a
@@ -420,7 +355,7 @@ pub fn Scene.boxes(self) -> List<Rect> {
   @obstacles.flat_map(obstacle => obstacle.cover(@frame, @grain()))
 }
 
-fn Obstacle.cover(self, frame: Rect, grain: Grain) -> List<Rect> {
+internal fn Obstacle.cover(self, frame: Rect, grain: Grain) -> List<Rect> {
   claim if self is :point(point) { result == [Rect(point.x, point.y, point.x, point.y)] }
   claim if self is :box(box) { result == [box] }
   claim every spot: Spot {
@@ -557,22 +492,10 @@ internal spec fn Scene.names_its_stops(
 
 // Whether the stoppers have the captions that have been placed, and the scene's own boxes.
 spec fn Scene.are_stoppers(self, stoppers: Stoppers, answers: [PlacedCaption?]) -> Bool {
-  (every one: Neighbor {
-    stoppers.captions.has(one) == (one.index < answers.size and answers[one.index]?.box == one.box)
-  }) and @has_its_obstacles_in(stoppers)
+  stoppers.has_captions_of(answers) and stoppers.has_obstacles_of(self)
 }
 
-spec fn Scene.has_its_obstacles_in(self, stoppers: Stoppers) -> Bool {
-  obstacles = stoppers.obstacles else return true
-  every one: Neighbor { obstacles.has(one) == @has_box(one) }
-}
-
-spec fn Scene.has_box(self, neighbor: Neighbor) -> Bool {
-  @obstacles.get(neighbor.index) is some(obstacle)
-    and obstacle.cover(@frame, @grain()).has(neighbor.box)
-}
-
-spec fn Scene.is_stop_among(
+internal spec fn Scene.is_stop_among(
   self,
   stop: CaptionStop,
   answers: [PlacedCaption?],

@@ -9,16 +9,16 @@ pub module
 must only panic explicitly
 
 import ./chain
-import ./geometry { Dimensions, is_empty, is_room, lies_on }
+import ./geometry { Dimensions, is_room, lies_on }
 import ./goal {
   Goal, Label, Shape, comes_as_near, holds_as_much, is_centered, is_shaped_to_fit, shifts_as_little,
   shifts_less, wins_tie,
 }
-import ./stoppers { Stoppers }
+import ./placer
 import ./sweep
-import ./turns { are_twins, is_earlier, is_outcome }
+import ./turns { is_earlier, is_outcome }
 
-part caption_terms, proofs/captions, proofs/emptyrect
+part caption_terms, proofs/emptyrect
 
 pub const max_coordinate = geometry.max_coordinate
 
@@ -240,50 +240,7 @@ pub fn Scene.place_captions(self, captions: [Caption], gap: Length = 0) -> List<
     }
   }
 
-  boxes = @boxes()
-  spec own = boxes
-  var space = turns.space_for(captions, gap, @frame, boxes)
-  var stoppers = Stoppers()
-  var answers = List<PlacedCaption?>.filled(captions.size, none)
-  order = turns.turn_order(captions)
-  var asked = 0  // How many of the captions in `order` have been asked to stay.
-  spec least = space.least
-  for turn, index in order {
-    invariant @has_reached(own, space.boxes, captions, gap, order, asked, turn, answers)
-    invariant space.frame == @frame and space.least == least and @are_stoppers(stoppers, answers)
-
-    // All of a caption's twins are asked to stay before any is placed afresh. Otherwise one that
-    // was left out last time could take the place that another has just got.
-    while order.get(asked) is some(twin) and are_twins(captions[twin], captions[index]) {
-      invariant @has_reached(own, space.boxes, captions, gap, order, asked, turn, answers)
-      invariant space.frame == @frame and space.least == least and @are_stoppers(stoppers, answers)
-      decreases order.size - asked
-
-      spec (before, in_the_way) = (answers, space.boxes)
-      if turns.try_to_stay(captions[twin], gap, edit space) is some((room, box)) {
-        @record(twin, room, box, edit answers, edit stoppers)
-        space.add(box)
-      }
-
-      proof @asks_one_more(
-        own, in_the_way, space.boxes, captions, gap, order, asked, turn, before, answers,
-      )
-      asked += 1
-    }
-
-    spec (before, in_the_way) = (answers, space.boxes)
-    if answers[index] is none
-        and turns.take_turn(captions[index], gap, edit space) is some((room, box)) {
-      @record(index, room, box, edit answers, edit stoppers)
-      space.add(box)
-    }
-
-    proof @answers_one_more(
-      own, in_the_way, space.boxes, captions, gap, order, asked, turn, before, answers,
-    )
-  }
-
-  answers
+  placer.place_all(self, captions, gap)
 }
 
 // What keeps each side of a room from moving outward. This looks at every obstacle.
@@ -321,26 +278,6 @@ internal fn Scene.stop(self, room: Rect, side: Side) -> Stop {
   }
 
   :obstacles(stopping)
-}
-
-// Answers the caption that has got this room and box, and adds it to the stoppers.
-fn Scene.record(
-  self,
-  index: Size,
-  room: Rect,
-  box: Rect,
-  edit answers: [PlacedCaption?],
-  edit stoppers: Stoppers,
-) {
-  proved require index < answers.size and answers[index] is none
-  proved require @are_stoppers(stoppers, answers)
-
-  claim @are_stoppers(stoppers, answers) and differs_only_at(old answers, answers, index)
-  claim answers[index]?.room == room and answers[index]?.box == box
-  claim @names_its_stops(answers[index], old answers)
-
-  answers[index] = PlacedCaption { room, box, stops: stoppers.stops(self, room) }
-  stoppers.add_caption(index, box)
 }
 
 // The boxes that stand in for the obstacles: a box itself, a point as a box with no size, and a
@@ -392,9 +329,4 @@ internal fn Obstacle.cover(self, frame: Rect, grain: Grain) -> List<Rect> {
     :box(box) => [box]
     :segment(a, b) => chain.cover(a, b, frame, grain)
   }
-}
-
-// Whether the stoppers have the captions that have been placed, and the scene's own boxes.
-spec fn Scene.are_stoppers(self, stoppers: Stoppers, answers: [PlacedCaption?]) -> Bool {
-  stoppers.has_captions_of(answers) and stoppers.has_obstacles_of(self)
 }

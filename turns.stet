@@ -38,7 +38,7 @@ pub fn are_twins(a: Caption, b: Caption) -> Bool {
 }
 
 // The captions' positions in their list, in the order of their turns. Twins are next to each other
-// here, and `place_captions` lets those that stay go ahead of the rest.
+// here, and placer.stet lets those that stay go ahead of the rest.
 pub fn turn_order(captions: [Caption]) -> List<Size> {
   claim is_turn_order(result, captions)
 

@@ -1,5 +1,9 @@
 // The package's promises that compare calls, or that say what a room is in other words. This file
 // is only here for its proofs, and the package's users can't import it.
+//
+// Each `pub proof fn` is a promise: its `claim` holds wherever its `require` lines do, and the
+// lines after those are only its proof. Each `spec fn` is a term that the promises use, as are
+// those in caption_terms.stet and proofs/emptyrect.stet. The lemmas are in proofs/proved/.
 
 import ./emptyrect {
   Caption, Grain, Length, Obstacle, PlacedCaption, Placement, Point, Proportion, Rect, Scene, Side,
@@ -11,20 +15,9 @@ import ./request { is_in_reach }
 import ./sweep { is_in_order }
 import ./turns { is_earlier, is_outcome, is_turn_order, with_padding }
 
-part proofs/again
+part proofs/proved/again, proofs/proved/labeling, proofs/proved/reordering, proofs/proved/scenes
 
-// No part of any obstacle is in a room's interior, even between the grid's points.
-pub proof fn rooms_cover_nothing(scene: Scene, room: Rect, spot: Spot) {
-  claim if scene.rooms().has(room) and room.surrounds(spot) {
-    scene.frame.surrounds(spot) and every obstacle in scene.obstacles { not obstacle.has(spot) }
-  }
-
-  prove every box: Rect {
-    if box.has(spot) and room.surrounds(spot) { box.intrudes_on(room) }
-  }
-
-  prove if scene.frame.contains(room) and room.surrounds(spot) { scene.frame.surrounds(spot) }
-}
+// Rooms, in terms of the boxes that stand in for the obstacles.
 
 pub proof fn no_room_is_listed_twice(scene: Scene, i: Size, j: Size) {
   claim if i < j < scene.rooms().size { scene.rooms()[i] != scene.rooms()[j] }
@@ -63,8 +56,7 @@ pub proof fn every_side_is_stopped(scene: Scene, room: Rect, side: Side) {
   }
 }
 
-// The claims above are about the boxes that stand in for the obstacles. The next few are about the
-// points, boxes and segments themselves.
+// Rooms and picks, in terms of the points, boxes and segments themselves.
 
 // Whether a rectangle has some area, lies in the frame, and has no obstacle in its interior.
 spec fn is_clear(rect: Rect, scene: Scene) -> Bool {
@@ -86,18 +78,17 @@ spec fn is_exact(scene: Scene) -> Bool {
     or every obstacle in scene.obstacles { obstacle is not :segment(_, _) }
 }
 
-// Being empty of the stand-ins lies between being clear and being well clear.
-proof fn stand_ins_are_faithful(scene: Scene, rect: Rect) {
-  claim if scene.boxes() returns boxes {
-    (if is_well_clear(rect, scene) { is_empty(rect, scene.frame, boxes) })
-      and (if is_empty(rect, scene.frame, boxes) { is_clear(rect, scene) })
+// No part of any obstacle is in a room's interior, even between the grid's points.
+pub proof fn rooms_cover_nothing(scene: Scene, room: Rect, spot: Spot) {
+  claim if scene.rooms().has(room) and room.surrounds(spot) {
+    scene.frame.surrounds(spot) and every obstacle in scene.obstacles { not obstacle.has(spot) }
   }
 
-  claim if is_exact(scene) { is_well_clear(rect, scene) == is_clear(rect, scene) }
-
-  prove every spot: Spot, box: Rect {
-    if box.has(spot) and rect.surrounds(spot) { box.intrudes_on(rect) }
+  prove every box: Rect {
+    if box.has(spot) and room.surrounds(spot) { box.intrudes_on(room) }
   }
+
+  prove if scene.frame.contains(room) and room.surrounds(spot) { scene.frame.surrounds(spot) }
 }
 
 // No part of any obstacle is in the room that's picked, which the pick's box is inside.
@@ -304,11 +295,7 @@ pub proof fn a_free_centered_place_is_picked(scene: Scene, place: Rect, anchor: 
   }
 }
 
-proof fn unshifted_is_centered(box: Rect, anchor: Point) {
-  require squared_shift(box, anchor) == 0
-
-  claim box.left == anchor.x - box.width() / 2 and box.top == anchor.y - box.height() / 2
-}
+// The default thickness.
 
 // The default thickness loses nothing on a screen, and keeps a chain short in a frame of any size.
 pub proof fn the_default_is_exact_or_short(frame: Rect, obstacles: List<Obstacle>) {
@@ -341,6 +328,8 @@ pub proof fn the_default_loses_little(frame: Rect, obstacles: List<Obstacle>, re
   free_space_is_in_a_room(Scene(frame, obstacles), rect)
 }
 
+// The order of the obstacles.
+
 // Whether two scenes differ at most in the order of their obstacles, in how often one is repeated,
 // and in which end of a segment comes first.
 spec fn is_reordering(a: Scene, b: Scene) -> Bool { a.is_part_of(b) and b.is_part_of(a) }
@@ -353,17 +342,6 @@ pub proof fn a_shuffle_is_a_reordering(a: Scene, b: Scene) {
 
 spec fn is_same_place(a: Placement?, b: Placement?) -> Bool {
   a?.room == b?.room and a?.box == b?.box
-}
-
-proof fn has_same_rooms(a: Scene, b: Scene) {
-  require is_reordering(a, b)
-
-  claim if a.boxes() returns x and b.boxes() returns y {
-    every rect: Rect { is_room(rect, a.frame, x) == is_room(rect, b.frame, y) }
-  }
-
-  a.shares_its_boxes(b)
-  b.shares_its_boxes(a)
 }
 
 pub proof fn order_never_changes_the_list(a: Scene, b: Scene) {
@@ -428,17 +406,7 @@ pub proof fn order_never_changes_the_nearest(
   }
 }
 
-// Two lists that are in order and have the same rooms are equal.
-proof fn has_one_order(a: [Rect], b: [Rect]) {
-  require is_in_order(a), is_in_order(b), every rect: Rect { a.has(rect) == b.has(rect) }
-  decreases a.size
-
-  claim a == b
-
-  if a.size > 0 { has_one_order(a[1..], b[1..]) }
-}
-
-// The rest are about `place_captions`.
+// Captions.
 
 // Whether the caption at `other` had its turn before the one at `index`.
 spec fn went_before(
@@ -770,194 +738,5 @@ pub proof fn asking_again_changes_no_box(
     }
 
     has_the_same_box(first, second, gap, index)
-  }
-}
-
-// One call of `place_captions`, with its scene's own boxes and the order of its turns.
-spec data Labeling {
-  scene: Scene,
-  own: List<Rect>,
-  captions: List<Caption>,
-  order: List<Size>,
-  answers: List<PlacedCaption?>,
-}
-
-spec fn Labeling.is_right(self, gap: Length) -> Bool {
-  is_turn_order(@order, @captions)
-    and (every turn in 0..@order.size { @order[turn] < @captions.size })
-    and @answers.size == @captions.size
-    and every index in 0..@captions.size {
-      every to_stay: Bool {
-        @scene.is_answered(@own, @captions, gap, @answers, index, to_stay)
-      }
-    }
-}
-
-// Whether or not a caption stayed, its room avoids the scene's boxes and the earlier captions.
-proof fn Labeling.is_in_its_room(self, index: Int, gap: Length) {
-  require @is_right(gap), 0 <= index < @captions.size
-
-  spec caption = @captions[index]
-  claim if @answers[index] is some(placed) {
-    (placed.box.width(), placed.box.height()) == (caption.width, caption.height)
-      and with_padding(placed.box, gap) is some(padded)
-      and placed.room.contains(padded)
-      and is_in_reach(padded, caption.anchor, caption.reach)
-      and is_empty(placed.room, @scene.frame, @own)
-      and every other in 0..@captions.size {
-        if went_before(@captions, @answers, other, index) and @answers[other] is some(earlier) {
-          not earlier.box.intrudes_on(placed.room)
-        }
-      }
-  }
-
-  if @answers[index] is some(placed) {
-    stayed = has_stayed(@captions, @answers, index)
-    boxes = @own + boxes_of(answers_before(@captions, @answers, index, stayed))
-    prove @scene.is_answered(@own, @captions, gap, @answers, index, stayed)
-    turns.an_outcome_is_in_a_room(
-      placed.room, placed.box, caption, stayed, gap, @scene.frame, boxes,
-    )
-    prove every other in 0..@captions.size {
-      if went_before(@captions, @answers, other, index) and @answers[other] is some(earlier) {
-        boxes.has(earlier.box)
-      }
-    }
-  }
-}
-
-spec fn Labeling.outcome_at(self, turn: Int) -> (Rect, Rect)? {
-  outcome_of(try @answers.get(try @order.get(turn)))
-}
-
-spec fn Labeling.stayed_at(self, turn: Int) -> Bool {
-  @order.get(turn) is some(index) and has_stayed(@captions, @answers, index)
-}
-
-// What a caption got when it was asked to stay.
-spec fn Labeling.stay_at(self, turn: Int) -> (Rect, Rect)? {
-  if @stayed_at(turn) { @outcome_at(turn) } else { none }
-}
-
-spec fn Labeling.caption_at(self, turn: Int) -> Caption? { @captions.get(try @order.get(turn)) }
-
-spec fn Labeling.are_twins_at(self, turn: Int, other: Int) -> Bool {
-  @caption_at(turn) is some(a) and @caption_at(other) is some(b) and a.rank() == b.rank()
-}
-
-// The box of the caption at `past`, if it's there when the one at `turn` is asked to stay, or else
-// when it's placed afresh.
-spec fn Labeling.box_before(self, past: Int, turn: Int, to_stay: Bool) -> Rect? {
-  stayed = @stayed_at(past)
-  is_there = if @are_twins_at(past, turn) and stayed != to_stay { stayed } else { past < turn }
-  if is_there { @outcome_at(past)?.1 } else { none }
-}
-
-// The boxes that are in the way at that moment.
-spec fn Labeling.boxes_at(self, turn: Int, to_stay: Bool, gap: Length) -> [Rect] {
-  require @is_right(gap), 0 <= turn < @order.size
-
-  spec caption = @captions[@order[turn]]
-  claim if to_stay {
-    is_outcome(@stay_at(turn), caption, true, gap, @scene.frame, result)
-  }
-
-  claim if not to_stay and not @stayed_at(turn) {
-    is_outcome(@outcome_at(turn), caption, false, gap, @scene.frame, result)
-  }
-
-  claim every box: Rect {
-    result.has(box)
-      == (@own.has(box) or any past in 0..@order.size { @box_before(past, turn, to_stay) == box })
-  }
-
-  earlier = answers_before(@captions, @answers, @order[turn], to_stay)
-  prove @scene.is_answered(@own, @captions, gap, @answers, @order[turn], to_stay)
-  prove every past in 0..@order.size {
-    is_earlier(@captions, @order[past], @order[turn]) == (past < turn)
-  }
-
-  prove every past in 0..@order.size {
-    @box_before(past, turn, to_stay) == earlier[@order[past]]?.box
-  }
-
-  prove every other in 0..earlier.size {
-    if earlier[other] is some(placed) {
-      any past in 0..@order.size { @box_before(past, turn, to_stay) == placed.box }
-    }
-  } by {
-    prove @order.has(other)
-    if @order.find(other) is some(past) {
-      prove @box_before(past, turn, to_stay) == earlier[other]?.box
-    }
-  }
-
-  @own + boxes_of(earlier)
-}
-
-// Whether two calls have the same boxes to start with, and the same captions in the same order.
-spec fn are_alike(a: Labeling, b: Labeling, gap: Length) -> Bool {
-  a.is_right(gap)
-    and b.is_right(gap)
-    and a.scene.frame == b.scene.frame
-    and (every box: Rect { a.own.has(box) == b.own.has(box) })
-    and a.order.size == b.order.size
-    and every turn in 0..a.order.size { a.captions[a.order[turn]] == b.captions[b.order[turn]] }
-}
-
-// A caption that has the same boxes in its way as in the other call has the same outcome.
-proof fn a_turn_agrees(a: Labeling, b: Labeling, gap: Length, turn: Int, to_stay: Bool) {
-  require are_alike(a, b, gap), 0 <= turn < a.order.size
-  require to_stay or not (a.stayed_at(turn) or b.stayed_at(turn))
-  require every past in 0..a.order.size {
-    a.box_before(past, turn, to_stay) == b.box_before(past, turn, to_stay)
-  }
-
-  spec first = if to_stay { a.stay_at(turn) } else { a.outcome_at(turn) }
-  spec second = if to_stay { b.stay_at(turn) } else { b.outcome_at(turn) }
-  claim first == second
-
-  (caption, frame) = (a.captions[a.order[turn]], a.scene.frame)
-  (x, y) = (a.boxes_at(turn, to_stay, gap), b.boxes_at(turn, to_stay, gap))
-  turns.same_boxes_same_outcome(first, caption, to_stay, gap, frame, x, y)
-  turns.has_one_outcome(first, second, caption, to_stay, gap, frame, y)
-}
-
-// The same captions stay in both calls, in the same rooms.
-proof fn stays_agree(a: Labeling, b: Labeling, gap: Length, count: Int) {
-  require are_alike(a, b, gap), 0 <= count <= a.order.size
-  decreases count
-
-  claim every turn in 0..count { a.stay_at(turn) == b.stay_at(turn) }
-
-  if count > 0 {
-    last = count - 1
-    stays_agree(a, b, gap, last)
-    prove every past in 0..a.order.size {
-      a.box_before(past, last, true) == b.box_before(past, last, true)
-    } by {
-      if past < last and not a.are_twins_at(past, last) { fresh_places_agree(a, b, gap, past + 1) }
-    }
-
-    a_turn_agrees(a, b, gap, last, true)
-  }
-}
-
-// The others agree too, as far as their twins' stays do.
-proof fn fresh_places_agree(a: Labeling, b: Labeling, gap: Length, count: Int) {
-  require are_alike(a, b, gap), 0 <= count <= a.order.size
-  require every turn in 0..a.order.size {
-    if turn < count or a.are_twins_at(turn, count - 1) { a.stay_at(turn) == b.stay_at(turn) }
-  }
-
-  decreases count
-
-  claim every turn in 0..count { a.outcome_at(turn) == b.outcome_at(turn) }
-
-  if count > 0 {
-    last = count - 1
-    fresh_places_agree(a, b, gap, last)
-    prove a.stay_at(last) == b.stay_at(last)
-    if not a.stayed_at(last) { a_turn_agrees(a, b, gap, last, false) }
   }
 }

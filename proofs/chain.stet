@@ -78,12 +78,15 @@ proof fn band_meets_part(box: Rect, part: Rect, upper: Point, lower: Point) {
 
   claim box.intrudes_on(part)
 
-  // The segment has entered the part by the band's bottom, and hasn't left it at the band's top.
   (rise, run) = (lower.y - upper.y, (lower.x - upper.x).abs())
+
+  // The segment has entered the part by the band's bottom, and hasn't left it at the band's top.
   mul_monotonic(part.top + 1, box.bottom, run)
   mul_monotonic(box.top, part.bottom - 1, run)
-  prove (box.right - part.left) * rise > 0
+
+  // So the band and the part overlap across.
   prove (part.right - box.left) * rise > 0
+  prove (box.right - part.left) * rise > 0
 }
 
 // The spot that's step / steps of the way from one end of a segment to the other.

@@ -206,6 +206,7 @@ proof fn Progress.becomes_answered(self, after: [PlacedCaption?], index: Int, to
     boxes_of(after).has(box) == (boxes_of(@answers).has(box) or after[index]?.box == box)
   }
 
+  // So the answers that went before it are just those that there were before the step.
   prove identical(answers_before(@captions, after, index, to_stay), @answers)
 
   (outcome, caption, all) = (outcome_of(after[index]), @captions[index], @own + boxes_of(@answers))

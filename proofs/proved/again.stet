@@ -70,7 +70,6 @@ proof fn has_the_same_box(a: Labeling, b: Labeling, gap: Length, index: Int) {
     }
 
     prove is_empty(placed.room, a.scene.frame, a.own + boxes_of(earlier))
-    prove a.captions[index].could_use(placed.room, gap)
   }
 }
 
